@@ -27,8 +27,39 @@ pub type BeforeGrant =
   | patent_rate     // An application covers its products, whether or not it's ever granted.
   | back_royalties  // The grant reaches back to the filing, for the products that it covers.
 
-// What the license says about when a patent counts.
-pub data Terms { before_grant: BeforeGrant = :know_how_rate }
+// How far a loss reaches back to sales that came before it.
+pub type Reach = no | months(Months) | to_filing
+pub type Months = Int where it >= 0
+
+pub data ReachBack { lapse: Reach = :no, narrowing: Reach = :no, revocation: Reach = :no }
+
+// What the license says about when a patent counts. Where it's silent, nothing reaches back.
+pub data Terms { before_grant: BeforeGrant = :know_how_rate, reach_back: ReachBack = ReachBack {} }
+
+pub fn Terms.reach_of(self, status: Status) -> Reach {
+  match status {
+    :granted => :no
+    :lapsed => @reach_back.lapse
+    :narrowed_to_exclude(_) => @reach_back.narrowing
+    :revoked => @reach_back.revocation
+  }
+}
+
+// Whether a loss on `lost_on` applies to what was made or sold on `day`.
+pub fn Reach.applies(self, lost_on: Date, day: Date) -> Bool {
+  claim if lost_on <= day or self is :to_filing { result }
+  claim if day < lost_on and self is :no { not result }
+
+  if lost_on <= day { return true }
+  match self {
+    :no => false
+    :to_filing => true
+    :months(count) => {
+      first = lost_on.plus_months(-count) else return true  // It's before the calendar begins.
+      first <= day
+    }
+  }
+}
 
 // Whether this event ends the patent's cover of the product.
 pub fn Event.is_loss_of(self, product: Str) -> Bool {
@@ -48,17 +79,24 @@ pub fn Patent.covers(self, terms: Terms, product: Str, country: Str, day: Date) 
     if event.is_loss_of(product) and event.on <= day { not result }
   }
 
+  // If the license reaches back to the filing, a lost patent never covered the product.
+  claim every event in @history {
+    if event.is_loss_of(product) and terms.reach_of(event.status) is :to_filing { not result }
+  }
+
   // Unless the license says otherwise, nothing is covered before the grant.
   claim if result and terms.before_grant is :know_how_rate {
     any event in @history { event.status is :granted and event.on <= day }
   }
 
-  // A granted patent that's never lost covers its products until it expires.
+  // A granted patent covers its products until it expires, or until a loss that doesn't reach back.
   claim if @country == country
       and @products.has(product)
       and @filed_on <= day <= @expires_on
       and (any event in @history { event.status is :granted and event.on <= day })
-      and (every event in @history { not event.is_loss_of(product) }) {
+      and (every event in @history {
+        if event.is_loss_of(product) { day < event.on and terms.reach_of(event.status) is :no }
+      }) {
     result
   }
 
@@ -66,7 +104,7 @@ pub fn Patent.covers(self, terms: Terms, product: Str, country: Str, day: Date) 
     and @filed_on <= day <= @expires_on
     and @products.has(product)
     and @has_begun(terms, product, day)
-    and not @is_lost(product, day)
+    and not @is_lost(terms, product, day)
 }
 
 fn Patent.has_begun(self, terms: Terms, product: Str, day: Date) -> Bool {
@@ -74,10 +112,60 @@ fn Patent.has_begun(self, terms: Terms, product: Str, day: Date) -> Bool {
     :know_how_rate => @history.any(event => event.status is :granted and event.on <= day)
     :patent_rate => true
     :back_royalties =>
-      @history.any(event => { event.status is :granted and not @is_lost(product, event.on) })
+      @history.any(event => event.status is :granted and not @was_dropped(product, event.on))
   }
 }
 
-fn Patent.is_lost(self, product: Str, day: Date) -> Bool {
-  @history.any(event => event.is_loss_of(product) and event.on <= day)
+// Whether the application had already lost the product when it was granted.
+fn Patent.was_dropped(self, product: Str, granted_on: Date) -> Bool {
+  @history.any(event => event.is_loss_of(product) and event.on <= granted_on)
+}
+
+fn Patent.is_lost(self, terms: Terms, product: Str, day: Date) -> Bool {
+  @history.any(
+    event => event.is_loss_of(product) and terms.reach_of(event.status).applies(event.on, day)
+  )
+}
+
+// The patent with more events in its history.
+pub fn Patent.after(self, events: [Event]) -> Patent {
+  var patent = self
+  patent.history.extend(events)
+  patent
+}
+
+// A loss leaves earlier days as they were, unless the license reaches back for its kind. The one
+// exception is also the license's: back royalties are only for what the grant itself covers.
+pub proof fn a_loss_spares_earlier_days(
+  patent: Patent,
+  loss: Event,
+  terms: Terms,
+  product: Str,
+  country: Str,
+  day: Date,
+) {
+  require loss.status is not :granted, day < loss.on, terms.reach_of(loss.status) is :no
+  require if terms.before_grant is :back_royalties {
+    every event in patent.history {
+      if event.status is :granted { event.on < loss.on }
+    }
+  }
+
+  claim patent.after([loss]).covers(terms, product, country, day)
+    == patent.covers(terms, product, country, day)
+}
+
+pub proof fn a_loss_never_adds_cover(
+  patent: Patent,
+  loss: Event,
+  terms: Terms,
+  product: Str,
+  country: Str,
+  day: Date,
+) {
+  require loss.status is not :granted
+
+  claim if patent.after([loss]).covers(terms, product, country, day) {
+    patent.covers(terms, product, country, day)
+  }
 }

@@ -55,3 +55,35 @@ test "there are no back royalties on a product that the grant left out" {
 
 expect is_country_code("DE")
 expect not is_country_code(each("", "de", "DEU", "É"))
+
+test "each kind of loss reaches back only by its own term" {
+  (loss, own, others) = each(
+    (
+      Status.lapsed,
+      ReachBack { lapse: :to_filing },
+      ReachBack { narrowing: :to_filing, revocation: :to_filing },
+    ),
+    (
+      Status.revoked,
+      ReachBack { revocation: :to_filing },
+      ReachBack { lapse: :to_filing, narrowing: :to_filing },
+    ),
+    (
+      Status.narrowed_to_exclude(["probe"]),
+      ReachBack { narrowing: :to_filing },
+      ReachBack { lapse: :to_filing, revocation: :to_filing },
+    ),
+  )
+  history: List<Event> = [grant, event("2020-03-01", loss)]
+  expect not covers_probe(history, "2015-06-01", Terms { reach_back: own })
+  expect covers_probe(history, "2020-02-29", Terms { reach_back: others })
+}
+
+test "a reach in months starts on the same day of the month, or the last if there's none" {
+  expect Reach.months(12).applies(date("2020-03-15"), date("2019-03-15"))
+  expect not Reach.months(12).applies(date("2020-03-15"), date("2019-03-14"))
+  expect Reach.months(1).applies(date("2020-03-31"), date("2020-02-29"))
+  expect not Reach.months(1).applies(date("2020-03-31"), date("2020-02-28"))
+  expect not Reach.months(0).applies(date("2020-03-31"), date("2020-03-30"))
+  expect Reach.months(Int.max_value()).applies(date("9999-12-31"), date("0000-01-01"))
+}
