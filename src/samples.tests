@@ -1,6 +1,10 @@
 // Values that the tests of several modules share.
 import time { Date }
+import ./charge { Rate }
+import ./license { License, Rates }
+import ./money { Money }
 import ./patent { Country, Event, Patent, Status }
+import ./sale { Sale }
 
 pub fn date(text: Str) -> Date { Date.read(text) else panic("not a date") }
 
@@ -16,4 +20,18 @@ pub fn patent_in(take country: Country, take history: List<Event>) -> Patent {
     expires_on: date("2029-12-31"),
     history,
   }
+}
+
+pub const usual_rates = Rates {
+  patent: Rate { percent: 5, floor: 3 },
+  know_how: Rate { percent: 2, floor: 1 },
+}
+
+pub fn usual_license() -> License {
+  License { products: Map.of_pairs([("probe", usual_rates), ("sensor", usual_rates)]) }
+}
+
+// A sale of probes that are made and sold in the US.
+pub fn sale_on(day: Str, net_sales: Money) -> Sale {
+  Sale { id: day, product: "probe", made_in: "US", sold_in: "US", sold_on: date(day), net_sales }
 }

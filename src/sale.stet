@@ -1,0 +1,55 @@
+// Picks the rate for a sale, and prices it.
+import time { Date }
+import ./charge { Charge, charge, deductible }
+import ./license { License, Rates }
+import ./money { Money }
+import ./patent { Country, Patent }
+
+pub data Sale {
+  id: Text,
+  product: Text,
+  made_in: Country,
+  made_on: Date? = none,  // The day of the sale, if it's none.
+  sold_in: Country,
+  sold_on: Date,
+  net_sales: Money,
+  paid_to_others: Money = 0,
+} where (made_on else sold_on) <= sold_on, "the goods are sold before they're made"
+
+pub type Basis = patent | know_how
+
+// `patents` has the ids of all that cover the sale.
+pub data Price { basis: Basis, patents: List<Text>, charge: Charge }
+
+pub fn Sale.is_covered_by(self, patent: Patent, license: License) -> Bool {
+  terms = license.patent_terms
+  where_made = patent.covers(terms, @product, @made_in, @made_on else @sold_on)
+  where_sold = patent.covers(terms, @product, @sold_in, @sold_on)
+  match license.patents_count_where {
+    :made_or_sold => where_made or where_sold
+    :made => where_made
+    :sold => where_sold
+  }
+}
+
+// `rates` are the license's for this sale's product.
+pub fn Sale.price(self, rates: Rates, license: License, patents: [Patent]) -> Price {
+  claim (result.basis is :patent) == any patent in patents { @is_covered_by(patent, license) }
+
+  // There's one royalty, which depends on whether any patent covers the sale and not on how many.
+  claim result.charge == charge(
+    @net_sales,
+    if result.basis is :patent { rates.patent } else { rates.know_how },
+    deductible(@paid_to_others, license.deductible_percent),
+  )
+
+  var ids = List<Text>()
+  for patent in patents {
+    if @is_covered_by(patent, license) { ids.push(patent.id) }
+  }
+
+  basis: Basis = if ids.is_empty() { :know_how } else { :patent }
+  rate = if basis is :patent { rates.patent } else { rates.know_how }
+  allowed = deductible(@paid_to_others, license.deductible_percent)
+  Price { basis, patents: ids, charge: charge(@net_sales, rate, allowed) }
+}
