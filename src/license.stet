@@ -1,6 +1,7 @@
 // What the contract says.
+import time { Year }
 import ./charge { Rate }
-import ./money { Percent }
+import ./money { Money, Percent }
 import ./patent { Terms }
 
 // If know-how could cost more, losing a patent would raise the royalty.
@@ -11,9 +12,33 @@ pub data Rates { patent: Rate, know_how: Rate }
 // Which of a sale's two countries the patent rate depends on.
 pub type Territory = made_or_sold | made | sold
 
+// An annual minimum, which stands until the next one begins.
+pub data Minimum { from_year: Year, amount: Money }
+
+pub type Minimums = List<Minimum>
+  where it.all(a => it.count(b => b.from_year == a.from_year) == 1),
+    "two minimums begin in the same year"
+
 pub data License {
   products: Map<Text, Rates>,
   deductible_percent: Percent = 0,  // Of the royalties that are paid to others.
+  minimums: Minimums = [],          // In any order.
   patents_count_where: Territory = :made_or_sold,
   patent_terms: Terms = Terms {},
+}
+
+pub fn License.minimum_in(self, year: Year) -> Money {
+  claim if (every step in @minimums { step.from_year > year }) {
+    result == 0
+  } else {
+    any latest in @minimums {
+      latest.from_year <= year
+        and result == latest.amount
+        and every step in @minimums { step.from_year > year or step.from_year <= latest.from_year }
+    }
+  }
+
+  begun = @minimums.filter(step => step.from_year <= year)
+  latest = begun.max_by(step => step.from_year) else return 0
+  latest.amount
 }
