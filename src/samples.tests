@@ -4,6 +4,7 @@ import ./charge { Rate }
 import ./license { License, Rates }
 import ./money { Money }
 import ./patent { Country, Event, Patent, Status }
+import ./records { Change, Records }
 import ./sale { Sale }
 
 pub fn date(text: Str) -> Date { Date.read(text) else panic("not a date") }
@@ -34,4 +35,19 @@ pub fn usual_license() -> License {
 // A sale of probes that are made and sold in the US.
 pub fn sale_on(day: Str, net_sales: Money) -> Sale {
   Sale { id: day, product: "probe", made_in: "US", sold_in: "US", sold_on: date(day), net_sales }
+}
+
+pub fn change(take patent: Text, on: Str, take status: Status) -> Change {
+  Change { patent, on: date(on), status }
+}
+
+// One US patent, granted in 2012, with royalties paid through 2022.
+pub fn records_of(take sales: List<Sale>, take changes: List<Change> = []) -> Records {
+  Records {
+    license: usual_license(),
+    patents: [patent_in("US", [event("2012-01-01", :granted)])],
+    changes,
+    sales,
+    paid_through: 2022,
+  }
 }

@@ -1,0 +1,112 @@
+// What the technology transfer office enters, and the check that it hangs together.
+import time { Date, Year }
+import ./license { License }
+import ./patent { Event, Patent, Status }
+import ./sale { Sale }
+
+pub data Records {
+  license: License,
+
+  // Each patent's history has only what past billing already allowed for.
+  patents: List<Patent> = [],
+  changes: List<Change> = [],
+
+  // Sales in the years up to `paid_through` have been paid for. Later ones, which may be forecasts,
+  // are what a credit can be used against.
+  sales: List<Sale>,
+  paid_through: Year,
+}
+
+// A change in status that past billing didn't allow for.
+pub data Change { patent: Text, on: Date, status: Status }
+
+// Each of these would give a wrong amount without a sign, if it were let through.
+pub type Problem =
+  | repeated_sale(sale: Text)
+  | repeated_patent(patent: Text)
+  | unknown_patent(patent: Text)
+  | sale_of_unlicensed_product(sale: Text, product: Text)
+  | patent_on_unlicensed_product(patent: Text, product: Text)
+  | excludes_uncovered_product(patent: Text, product: Text)
+  | changed_before_filing(patent: Text)
+  | granted_twice(patent: Text)
+  | granted_after_loss(patent: Text)
+
+Problem is Shown {
+  fn text(self) -> Text {
+    match self {
+      :repeated_sale(sale) => "sale {sale} is entered twice"
+      :repeated_patent(patent) => "patent {patent} is entered twice"
+      :unknown_patent(patent) => "a change names patent {patent}, which isn't entered"
+      :sale_of_unlicensed_product(sale, product) =>
+        "sale {sale} is of {product}, which the license doesn't list"
+      :patent_on_unlicensed_product(patent, product) =>
+        "patent {patent} covers {product}, which the license doesn't list"
+      :excludes_uncovered_product(patent, product) =>
+        "patent {patent} is narrowed to exclude {product}, which it never covered"
+      :changed_before_filing(patent) => "patent {patent} changes status before it's filed"
+      :granted_twice(patent) => "patent {patent} is granted twice"
+      :granted_after_loss(patent) => "patent {patent} is granted after it lapsed or was revoked"
+    }
+  }
+}
+
+// The patent with its later changes.
+pub fn Records.updated(self, patent: Patent) -> Patent {
+  own = @changes.filter(change => change.patent == patent.id)
+  patent.after(own.map(change => Event { on: change.on, status: change.status }))
+}
+
+pub fn Records.check(self) {
+  claim if succeeds {
+    every at, sale in @sales {
+      @license.products.has(sale.product)
+        and every earlier in @sales[..at] { earlier.id != sale.id }
+    }
+  }
+
+  var patent_ids = Set<Str>()
+  for patent in @patents {
+    if not patent_ids.add(patent.id) { fail Problem.repeated_patent(patent.id) }
+    check_patent(@updated(patent), @license)
+  }
+
+  for change in @changes {
+    if not patent_ids.has(change.patent) { fail Problem.unknown_patent(change.patent) }
+  }
+
+  var sale_ids = Set<Str>()
+  for sale in @sales {
+    if not sale_ids.add(sale.id) { fail Problem.repeated_sale(sale.id) }
+    if not @license.products.has(sale.product) {
+      fail Problem.sale_of_unlicensed_product(sale.id, sale.product)
+    }
+  }
+}
+
+fn check_patent(patent: Patent, license: License) {
+  if patent.products.first_where(product => not license.products.has(product)) is some(product) {
+    fail Problem.patent_on_unlicensed_product(patent.id, product)
+  }
+
+  if patent.history.count(event => event.status is :granted) > 1 {
+    fail Problem.granted_twice(patent.id)
+  }
+
+  for event in patent.history {
+    if event.on < patent.filed_on { fail Problem.changed_before_filing(patent.id) }
+    match event.status {
+      :granted => {}
+      :lapsed | :revoked => if patent.history.any(
+        other => other.status is :granted and other.on > event.on
+      ) {
+        fail Problem.granted_after_loss(patent.id)
+      }
+      :narrowed_to_exclude(products) => for product in products {
+        if not patent.products.has(product) {
+          fail Problem.excludes_uncovered_product(patent.id, product)
+        }
+      }
+    }
+  }
+}

@@ -1,0 +1,51 @@
+import ./samples { change, event, patent_in, records_of, sale_on }
+
+test "a patent gets its own changes and no others" {
+  var records =
+    records_of([], [change("DE-1", "2020-01-01", :granted), change("US-1", "2021-01-01", :lapsed)])
+  records.patents.push(patent_in("DE", []))
+  records.check()
+  expect records.updated(records.patents[0]).history
+    == [event("2012-01-01", :granted), event("2021-01-01", :lapsed)]
+  expect records.updated(records.patents[1]).history == [event("2020-01-01", :granted)]
+}
+
+test "a sale that's entered twice, or is of an unlisted product, is refused" {
+  sale = sale_on("2020-01-01", 1)
+  expect records_of([sale, sale]).check() fails :repeated_sale("2020-01-01")
+  expect records_of([Sale { ..sale, product: "Probe" }]).check() fails :sale_of_unlicensed_product(
+    "2020-01-01",
+    "Probe",
+  )
+}
+
+test "a patent that's entered twice, or covers an unlisted product, is refused" {
+  var records = records_of([])
+  records.patents.push(patent_in("US", []))
+  expect records.check() fails :repeated_patent("US-1")
+  records.patents[0].products.push("cable")
+  expect records.check() fails :patent_on_unlicensed_product("US-1", "cable")
+}
+
+fn check_change(take patent: Text, on: Str, take status: Status) {
+  records_of([], [change(patent, on, status)]).check()
+}
+
+test "a change that can't have happened is refused" {
+  expect check_change("US-9", "2020-01-01", :lapsed) fails :unknown_patent("US-9")
+  expect check_change("US-1", "2009-12-31", :lapsed) fails :changed_before_filing("US-1")
+  expect check_change("US-1", "2020-01-01", :granted) fails :granted_twice("US-1")
+  expect check_change(
+    "US-1",
+    "2011-12-31",
+    each(Status.lapsed, :revoked),
+  ) fails :granted_after_loss("US-1")
+  expect check_change("US-1", "2020-01-01", :narrowed_to_exclude([
+    "cable",
+  ])) fails :excludes_uncovered_product("US-1", "cable")
+}
+
+test "an application may be narrowed, and an expired patent may be revoked" {
+  check_change("US-1", "2011-01-01", :narrowed_to_exclude(["probe"]))
+  check_change("US-1", "2031-01-01", :revoked)
+}
