@@ -16,6 +16,26 @@ pub fn percent_of(amount: Money, percent: Percent, rounding: Round) -> Money {
   Amount.units(amount.units.mul_div(percent.units, whole, rounding) else never)
 }
 
+pub data TooLarge {}
+
+TooLarge is Shown {
+  fn text(self) -> Text {
+    "the amounts add up to more than {Amount.units(Int.max_value())}"
+  }
+}
+
+pub fn add(a: Money, b: Money) -> Money { a.checked_add(b) else fail TooLarge {} }
+
+pub fn total(amounts: [Money]) -> Money {
+  claim if succeeds { result.units == amounts.sum(amount => amount.units) }
+
+  var sum: Money = 0
+  for amount in amounts { sum = add(sum, amount) }
+  sum
+}
+
+expect total([1.25, 2]) == 3.25
+expect total([Amount.units(Int.max_value()), 0.01]) fails TooLarge {}
 expect percent_of(200, 2.5, :half_up) == 5
 expect percent_of(0.10, 5, :half_up) == 0.01
 expect percent_of(0.10, 5, :floor) == 0

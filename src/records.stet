@@ -23,6 +23,7 @@ pub data Change { patent: Text, on: Date, status: Status }
 // Each of these would give a wrong amount without a sign, if it were let through.
 pub type Problem =
   | repeated_sale(sale: Text)
+  | billed_in_unpaid_year(sale: Text)
   | repeated_patent(patent: Text)
   | unknown_patent(patent: Text)
   | sale_of_unlicensed_product(sale: Text, product: Text)
@@ -36,6 +37,8 @@ Problem is Shown {
   fn text(self) -> Text {
     match self {
       :repeated_sale(sale) => "sale {sale} is entered twice"
+      :billed_in_unpaid_year(sale) =>
+        "sale {sale} has a billed royalty, but its year is after paid_through"
       :repeated_patent(patent) => "patent {patent} is entered twice"
       :unknown_patent(patent) => "a change names patent {patent}, which isn't entered"
       :sale_of_unlicensed_product(sale, product) =>
@@ -56,6 +59,8 @@ pub fn Records.updated(self, patent: Patent) -> Patent {
   own = @changes.filter(change => change.patent == patent.id)
   patent.after(own.map(change => Event { on: change.on, status: change.status }))
 }
+
+pub fn Records.patents_now(self) -> List<Patent> { @patents.map(patent => @updated(patent)) }
 
 pub fn Records.check(self) {
   claim if succeeds {
@@ -80,6 +85,10 @@ pub fn Records.check(self) {
     if not sale_ids.add(sale.id) { fail Problem.repeated_sale(sale.id) }
     if not @license.products.has(sale.product) {
       fail Problem.sale_of_unlicensed_product(sale.id, sale.product)
+    }
+
+    if sale.billed is not none and sale.sold_on.year > @paid_through {
+      fail Problem.billed_in_unpaid_year(sale.id)
     }
   }
 }

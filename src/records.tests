@@ -49,3 +49,9 @@ test "an application may be narrowed, and an expired patent may be revoked" {
   check_change("US-1", "2011-01-01", :narrowed_to_exclude(["probe"]))
   check_change("US-1", "2031-01-01", :revoked)
 }
+
+test "only a year that's been paid for can have a billed royalty" {
+  records_of([Sale { ..sale_on("2022-12-31", 1), billed: 1 }]).check()
+  expect records_of([Sale { ..sale_on("2023-01-01", 1), billed: 1 }])
+    .check() fails :billed_in_unpaid_year("2023-01-01")
+}

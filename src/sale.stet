@@ -14,6 +14,7 @@ pub data Sale {
   sold_on: Date,
   net_sales: Money,
   paid_to_others: Money = 0,
+  billed: Money? = none,  // The royalty that was really billed, if the office knows it.
 } where (made_on else sold_on) <= sold_on, "the goods are sold before they're made"
 
 pub type Basis = patent | know_how

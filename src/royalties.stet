@@ -1,0 +1,135 @@
+// Recalculates a license's royalties after its patents change. This is the library's entry point.
+import time { Year }
+import ./credit { Bill }
+import ./license { License }
+import ./money { Amount, Money }
+import ./patent { Patent }
+import ./records { Records }
+import ./sale { Price, Sale }
+
+// A sale, priced without the later changes and with them.
+pub data Line { sale: Sale, before: Price, after: Price }
+
+pub fn Line.year(self) -> Year { @sale.sold_on.year }
+pub fn Line.billed(self) -> Money { @sale.billed else @before.charge.royalty }
+pub fn Line.earned(self) -> Money { @after.charge.royalty }
+
+// A year that's been paid for. `billed` and `earned` are the royalties on its sales, as they were
+// and as they are now. `paid` and `due` are the same with the minimum applied.
+pub data PaidYear {
+  year: Year,
+  minimum: Money,
+  billed: Money,
+  earned: Money,
+  paid: Money,
+  due: Money,
+}
+
+pub fn PaidYear.overpaid(self) -> Amount { @paid - @due }
+
+pub data Statement {
+  lines: List<Line>,
+  years: List<PaidYear>,
+  overpaid: Amount,  // The difference. It's negative if too little was paid.
+}
+
+pub fn recalculate(records: Records) -> Statement {
+  // Each sale has one line, with the price that the patents and their changes give it.
+  claim if succeeds {
+    result.lines == records.sales.map(
+      sale => line_for(sale, records.license, records.patents, records.patents_now())
+    )
+  }
+
+  // The difference is what was paid less what's due, over the years that have been paid for.
+  claim if succeeds {
+    result.overpaid.units
+      == result.years.sum(year => year.paid.units) - result.years.sum(year => year.due.units)
+  }
+
+  claim if succeeds {
+    every year in result.years { is_right(year, result.lines, records.license) }
+  }
+
+  // Those years are listed once each, and leave out no sale that's been paid for.
+  claim if succeeds {
+    (every at, year in result.years {
+      year.year == records.paid_through - result.years.size + 1 + at
+    }) and every line in result.lines { line.year() > records.paid_through - result.years.size }
+  }
+
+  records.check()
+  patents_now = records.patents_now()
+  lines = records.sales.map(sale => line_for(sale, records.license, records.patents, patents_now))
+  totals = totals_by_year(lines)
+  years = paid_years(totals, records.license, records.paid_through)
+  overpaid = money.total(years.map(year => year.paid)) - money.total(years.map(year => year.due))
+  Statement { lines, years, overpaid }
+}
+
+fn line_for(sale: Sale, license: License, before: [Patent], after: [Patent]) -> Line {
+  rates = license.products.get(sale.product) else panic("the check refuses an unlisted product")
+  Line {
+    sale,
+    before: sale.price(rates, license, before),
+    after: sale.price(rates, license, after),
+  }
+}
+
+spec fn billed_in(year: Int, lines: [Line]) -> Int {
+  lines.sum(line => if line.year() == year { line.billed().units } else { 0 })
+}
+
+spec fn earned_in(year: Int, lines: [Line]) -> Int {
+  lines.sum(line => if line.year() == year { line.earned().units } else { 0 })
+}
+
+spec fn is_right(year: PaidYear, lines: [Line], license: License) -> Bool {
+  year.minimum == license.minimum_in(year.year)
+    and year.billed.units == billed_in(year.year, lines)
+    and year.earned.units == earned_in(year.year, lines)
+    and year.paid == max(year.billed, year.minimum)
+    and year.due == max(year.earned, year.minimum)
+}
+
+data Totals { billed: Money = 0, earned: Money = 0 }
+
+fn totals_by_year(lines: [Line]) -> Map<Year, Totals> {
+  claim if succeeds {
+    every year: Year {
+      (result.get(year) else Totals {}).billed.units == billed_in(year, lines)
+        and (result.get(year) else Totals {}).earned.units == earned_in(year, lines)
+    }
+  }
+
+  claim if succeeds {
+    every line in lines { result.has(line.year()) }
+  }
+
+  var totals = Map<Year, Totals>()
+  for line in lines {
+    edit sums = totals.get_or_insert(line.year(), Totals {})
+    sums.billed = money.add(sums.billed, line.billed())
+    sums.earned = money.add(sums.earned, line.earned())
+  }
+
+  totals
+}
+
+// Runs from the year of the first sale. A year with no sales still owes its minimum.
+fn paid_years(totals: Map<Year, Totals>, license: License, last: Year) -> List<PaidYear> {
+  claim every at, year in result { year.year == last - result.size + 1 + at }
+  claim every year, _ in totals { year > last - result.size }
+
+  first = totals.keys().min() else return []
+  var years = List<PaidYear>()
+  for year in first..last + 1 {
+    Totals { billed, earned } = (totals.get(year) else Totals {})
+    minimum = license.minimum_in(year)
+    paid = Bill { year, earned: billed, minimum }.due()
+    due = Bill { year, earned, minimum }.due()
+    years.push(PaidYear { year, minimum, billed, earned, paid, due })
+  }
+
+  years
+}

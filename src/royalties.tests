@@ -1,0 +1,68 @@
+import ./license { Minimum }
+import ./samples { change, patent_in, records_of, sale_on }
+
+// Each bears 50 at the patent rate, and 20 at the know-how rate.
+fn yearly_sales() -> List<Sale> {
+  [sale_on("2020-06-01", 1000), sale_on("2021-06-01", 1000), sale_on("2022-06-01", 1000)]
+}
+
+fn overpaid_by_year(records: Records) -> List<Amount> {
+  recalculate(records).years.map(year => year.overpaid())
+}
+
+test "with no changes, or no sales, there's no difference" {
+  expect overpaid_by_year(records_of(yearly_sales())) == [0, 0, 0]
+  expect recalculate(records_of([])).years == []
+  expect recalculate(records_of([])).overpaid == 0
+}
+
+test "a loss reprices later sales, and earlier ones only if the license says so" {
+  var records = records_of(yearly_sales(), [change("US-1", "2022-01-01", :revoked)])
+  expect overpaid_by_year(records) == [0, 0, 30]
+  records.license.patent_terms.reach_back.revocation = :months(12)
+  expect overpaid_by_year(records) == [0, 30, 30]
+  records.license.patent_terms.reach_back.revocation = :to_filing
+  expect recalculate(records).overpaid == 90
+}
+
+test "a loss changes nothing while another patent covers the sale" {
+  var records = records_of(yearly_sales(), [change("US-1", "2019-01-01", :lapsed)])
+  records.patents.push(Patent { ..records.patents[0], id: "US-2" })
+  expect recalculate(records).overpaid == 0
+}
+
+test "a late grant leaves too little paid" {
+  var records = records_of(yearly_sales(), [change("US-1", "2022-01-01", :granted)])
+  records.patents = [patent_in("US", [])]
+  expect overpaid_by_year(records) == [0, 0, -30]
+  records.license.patent_terms.before_grant = :back_royalties
+  expect recalculate(records).overpaid == -90
+}
+
+test "the minimum limits what comes back" {
+  var records = records_of(yearly_sales(), [change("US-1", "2019-01-01", :lapsed)])
+  records.license.minimums = [
+    Minimum { from_year: 2021, amount: 45 },
+    Minimum { from_year: 2022, amount: 60 },
+  ]
+  expect overpaid_by_year(records) == [30, 5, 0]
+}
+
+test "a year with no sales owes its minimum" {
+  var records = records_of([sale_on("2021-06-01", 1000)])
+  records.license.minimums = [Minimum { from_year: 2000, amount: 10 }]
+  expect recalculate(records).years.map(year => "{year.year} {year.due}")
+    == ["2021 50.00", "2022 10.00"]
+}
+
+test "a sale that was already billed at the lower rate isn't credited again" {
+  var records = records_of(yearly_sales(), [change("US-1", "2019-01-01", :lapsed)])
+  records.sales[2].billed = 20
+  expect overpaid_by_year(records) == [30, 30, 0]
+}
+
+test "a total that's too large is refused" {
+  largest = Amount.units(Int.max_value())
+  sales = yearly_sales().map(sale => Sale { ..sale, billed: largest })
+  expect recalculate(records_of(sales)) fails money.TooLarge {}
+}
