@@ -1,6 +1,7 @@
 // What the technology transfer office enters, and the check that it hangs together.
 import time { Date, Year }
 import ./license { License }
+import ./money { Money }
 import ./patent { Event, Patent, Status }
 import ./sale { Sale }
 
@@ -15,6 +16,7 @@ pub data Records {
   // are what a credit can be used against.
   sales: List<Sale>,
   paid_through: Year,
+  earlier_credit: Money = 0,  // What an earlier recalculation has left unused by then.
 }
 
 // A change in status that past billing didn't allow for.

@@ -1,6 +1,6 @@
 // Recalculates a license's royalties after its patents change. This is the library's entry point.
 import time { Year }
-import ./credit { Bill }
+import ./credit { Bill, Schedule, schedule }
 import ./license { License }
 import ./money { Amount, Money }
 import ./patent { Patent }
@@ -31,6 +31,11 @@ pub data Statement {
   lines: List<Line>,
   years: List<PaidYear>,
   overpaid: Amount,  // The difference. It's negative if too little was paid.
+
+  // The difference and any earlier credit come to one or the other of these.
+  credit: Money,
+  arrears: Money,
+  schedule: Schedule,
 }
 
 pub fn recalculate(records: Records) -> Statement {
@@ -58,13 +63,42 @@ pub fn recalculate(records: Records) -> Statement {
     }) and every line in result.lines { line.year() > records.paid_through - result.years.size }
   }
 
+  // No credit is lost or used twice, and arrears are first met from any earlier credit.
+  claim if succeeds {
+    result.credit.units - result.arrears.units
+        == records.earlier_credit.units + result.overpaid.units
+      and (result.credit == 0 or result.arrears == 0)
+      and result.credit.units
+        == result.schedule.payments.sum(payment => payment.credit_used.units)
+          + result.schedule.unused.units
+  }
+
+  // Credit goes against each later year's own royalties, and never below the license's minimum.
+  claim if succeeds {
+    every at, payment in result.schedule.payments {
+      payment.bill.year == records.paid_through + 1 + at
+        and payment.bill.earned.units == earned_in(payment.bill.year, result.lines)
+        and payment.cash >= records.license.minimum_in(payment.bill.year)
+    }
+  }
+
   records.check()
   patents_now = records.patents_now()
   lines = records.sales.map(sale => line_for(sale, records.license, records.patents, patents_now))
   totals = totals_by_year(lines)
   years = paid_years(totals, records.license, records.paid_through)
   overpaid = money.total(years.map(year => year.paid)) - money.total(years.map(year => year.due))
-  Statement { lines, years, overpaid }
+  balance = overpaid.checked_add(records.earlier_credit) else fail money.TooLarge {}
+  credit = max(balance, 0)
+  bills = coming_bills(totals, records.license, records.paid_through)
+  Statement {
+    lines,
+    years,
+    overpaid,
+    credit,
+    arrears: max(-balance, 0),
+    schedule: schedule(credit, bills),
+  }
 }
 
 fn line_for(sale: Sale, license: License, before: [Patent], after: [Patent]) -> Line {
@@ -132,4 +166,22 @@ fn paid_years(totals: Map<Year, Totals>, license: License, last: Year) -> List<P
   }
 
   years
+}
+
+// Runs to the year of the last sale, since nothing is known about what later years will earn.
+fn coming_bills(totals: Map<Year, Totals>, license: License, paid_through: Year) -> List<Bill> {
+  claim every at, bill in result {
+    bill.year == paid_through + 1 + at
+      and bill.earned == (totals.get(bill.year) else Totals {}).earned
+      and bill.minimum == license.minimum_in(bill.year)
+  }
+
+  last = totals.keys().max() else return []
+  var bills = List<Bill>()
+  for year in paid_through + 1..last + 1 {
+    earned = (totals.get(year) else Totals {}).earned
+    bills.push(Bill { year, earned, minimum: license.minimum_in(year) })
+  }
+
+  bills
 }

@@ -66,3 +66,28 @@ test "a total that's too large is refused" {
   sales = yearly_sales().map(sale => Sale { ..sale, billed: largest })
   expect recalculate(records_of(sales)) fails money.TooLarge {}
 }
+
+test "credit is used against later years at their new rates, down to each minimum" {
+  forecast = [sale_on("2023-06-01", 2000), sale_on("2025-06-01", 5000)]
+  var records = records_of(yearly_sales() + forecast, [change("US-1", "2019-01-01", :lapsed)])
+  records.license.minimums = [Minimum { from_year: 2023, amount: 25 }]
+  statement = recalculate(records)
+  expect statement.credit == 90 and statement.arrears == 0
+  expect statement.schedule.payments.map(p => "{p.bill.year} {p.credit_used} {p.cash}")
+    == ["2023 15.00 25.00", "2024 0.00 25.00", "2025 75.00 25.00"]
+  expect statement.schedule.unused == 0
+}
+
+test "with no later sales, all of the credit is unused" {
+  records = records_of(yearly_sales(), [change("US-1", "2019-01-01", :lapsed)])
+  expect recalculate(records).schedule == Schedule { payments: [], unused: 90 }
+}
+
+test "arrears are met from an earlier credit first" {
+  var records = records_of(yearly_sales(), [change("US-1", "2022-01-01", :granted)])
+  records.patents = [patent_in("US", [])]
+  records.earlier_credit = 10
+  expect recalculate(records).arrears == 20 and recalculate(records).credit == 0
+  records.earlier_credit = 100
+  expect recalculate(records).arrears == 0 and recalculate(records).credit == 70
+}
