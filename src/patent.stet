@@ -134,38 +134,43 @@ pub fn Patent.after(self, events: [Event]) -> Patent {
   patent
 }
 
-// A loss leaves earlier days as they were, unless the license reaches back for its kind. The one
-// exception is also the license's: back royalties are only for what the grant itself covers.
-pub proof fn a_loss_spares_earlier_days(
+pub spec fn Patent.is_only_granted_before(self, day: Date) -> Bool {
+  every event in @history {
+    if event.status is :granted { event.on < day }
+  }
+}
+
+pub proof fn losses_spare_earlier_days(
   patent: Patent,
-  loss: Event,
+  losses: [Event],
   terms: Terms,
   product: Str,
   country: Str,
   day: Date,
 ) {
-  require loss.status is not :granted, day < loss.on, terms.reach_of(loss.status) is :no
-  require if terms.before_grant is :back_royalties {
-    every event in patent.history {
-      if event.status is :granted { event.on < loss.on }
-    }
+  require every loss in losses {
+    loss.status is not :granted and day < loss.on and terms.reach_of(loss.status) is :no
   }
 
-  claim patent.after([loss]).covers(terms, product, country, day)
+  require if terms.before_grant is :back_royalties {
+    every loss in losses { patent.is_only_granted_before(loss.on) }
+  }
+
+  claim patent.after(losses).covers(terms, product, country, day)
     == patent.covers(terms, product, country, day)
 }
 
-pub proof fn a_loss_never_adds_cover(
+pub proof fn losses_never_add_cover(
   patent: Patent,
-  loss: Event,
+  losses: [Event],
   terms: Terms,
   product: Str,
   country: Str,
   day: Date,
 ) {
-  require loss.status is not :granted
+  require every loss in losses { loss.status is not :granted }
 
-  claim if patent.after([loss]).covers(terms, product, country, day) {
+  claim if patent.after(losses).covers(terms, product, country, day) {
     patent.covers(terms, product, country, day)
   }
 }

@@ -56,11 +56,13 @@ Problem is Shown {
   }
 }
 
-// The patent with its later changes.
-pub fn Records.updated(self, patent: Patent) -> Patent {
+pub fn Records.changes_to(self, patent: Patent) -> List<Event> {
   own = @changes.filter(change => change.patent == patent.id)
-  patent.after(own.map(change => Event { on: change.on, status: change.status }))
+  own.map(change => Event { on: change.on, status: change.status })
 }
+
+// The patent with its later changes.
+pub fn Records.updated(self, patent: Patent) -> Patent { patent.after(@changes_to(patent)) }
 
 pub fn Records.patents_now(self) -> List<Patent> { @patents.map(patent => @updated(patent)) }
 

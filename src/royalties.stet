@@ -2,17 +2,9 @@
 import time { Year }
 import ./credit { Bill, Schedule, schedule }
 import ./license { License }
+import ./line { Line, line_for }
 import ./money { Amount, Money }
-import ./patent { Patent }
 import ./records { Records }
-import ./sale { Price, Sale }
-
-// A sale, priced without the later changes and with them.
-pub data Line { sale: Sale, before: Price, after: Price }
-
-pub fn Line.year(self) -> Year { @sale.sold_on.year }
-pub fn Line.billed(self) -> Money { @sale.billed else @before.charge.royalty }
-pub fn Line.earned(self) -> Money { @after.charge.royalty }
 
 // A year that's been paid for. `billed` and `earned` are the royalties on its sales, as they were
 // and as they are now. `paid` and `due` are the same with the minimum applied.
@@ -98,15 +90,6 @@ pub fn recalculate(records: Records) -> Statement {
     credit,
     arrears: max(-balance, 0),
     schedule: schedule(credit, bills),
-  }
-}
-
-fn line_for(sale: Sale, license: License, before: [Patent], after: [Patent]) -> Line {
-  rates = license.products.get(sale.product) else panic("the check refuses an unlisted product")
-  Line {
-    sale,
-    before: sale.price(rates, license, before),
-    after: sale.price(rates, license, after),
   }
 }
 

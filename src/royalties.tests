@@ -1,4 +1,6 @@
 import ./license { Minimum }
+import ./patent { Patent }
+import ./sale { Sale }
 import ./samples { change, patent_in, records_of, sale_on }
 
 // Each bears 50 at the patent rate, and 20 at the know-how rate.
