@@ -3,6 +3,7 @@ import time { Year }
 import ./credit { Bill, Schedule, schedule }
 import ./license { License }
 import ./line { Line, line_for }
+import ./market { Market, markets }
 import ./money { Amount, Money }
 import ./records { Records }
 
@@ -21,6 +22,7 @@ pub fn PaidYear.overpaid(self) -> Amount { @paid - @due }
 
 pub data Statement {
   lines: List<Line>,
+  markets: List<Market>,
   years: List<PaidYear>,
   overpaid: Amount,  // The difference. It's negative if too little was paid.
 
@@ -84,6 +86,7 @@ pub fn recalculate(records: Records) -> Statement {
   credit = max(balance, 0)
   bills = coming_bills(totals, records.license, records.paid_through)
   Statement {
+    markets: markets(lines, records.paid_through),
     lines,
     years,
     overpaid,

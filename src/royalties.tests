@@ -93,3 +93,18 @@ test "arrears are met from an earlier credit first" {
   records.earlier_credit = 100
   expect recalculate(records).arrears == 0 and recalculate(records).credit == 70
 }
+
+test "the paid years are added up by product and by country" {
+  probe = sale_on("2020-06-01", 1000)
+  sales = [
+    Sale { ..probe, id: "a", product: "sensor" },
+    Sale { ..probe, id: "b" },
+    Sale { ..probe, id: "c", made_in: "CN", sold_in: "DE" },
+    sale_on("2022-06-01", 1000),
+    sale_on("2023-06-01", 1000),
+  ]
+  narrowing = change("US-1", "2019-01-01", :narrowed_to_exclude(["probe"]))
+  found = recalculate(records_of(sales, [narrowing])).markets
+  expect found.map(m => "{m.product} {m.made_in} {m.sold_in} {m.billed} {m.overbilled()}")
+    == ["probe CN DE 20.00 0.00", "probe US US 100.00 60.00", "sensor US US 50.00 0.00"]
+}
