@@ -1,11 +1,12 @@
 // What the technology transfer office enters, and the check that it hangs together.
+import json { Json }
 import time { Date, Year }
 import ./license { License }
 import ./money { Money }
 import ./patent { Event, Patent, Status }
 import ./sale { Sale }
 
-pub data Records {
+pub data Records is Json {
   license: License,
 
   // Each patent's history has only what past billing already allowed for.
@@ -55,6 +56,9 @@ Problem is Shown {
     }
   }
 }
+
+// Unknown names are refused, since a misspelled term would otherwise quietly take its default.
+pub fn Records.from_json(source: [u8]) -> Records { json.decode_strict<Records>(source) }
 
 pub fn Records.changes_to(self, patent: Patent) -> List<Event> {
   own = @changes.filter(change => change.patent == patent.id)

@@ -1,4 +1,5 @@
 // Recalculates a license's royalties after its patents change. This is the library's entry point.
+import json { Json }
 import time { Year }
 import ./credit { Bill, Schedule, schedule }
 import ./license { License }
@@ -20,7 +21,7 @@ pub data PaidYear {
 
 pub fn PaidYear.overpaid(self) -> Amount { @paid - @due }
 
-pub data Statement {
+pub data Statement is Json {
   lines: List<Line>,
   markets: List<Market>,
   years: List<PaidYear>,
