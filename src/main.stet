@@ -4,12 +4,26 @@ import io
 import json
 import system
 import ./records { Records }
-import ./royalties { recalculate }
+import ./report
+import ./royalties { Statement, recalculate }
 
 // Recalculates a license's royalties from the records in a JSON file, or on standard input.
-data Options { file: cli.File? }
+data Options {
+  file: cli.File?,
+  sales: Bool,  // list each sale too
+  json: Bool,   // print the whole statement as JSON
+}
 
 Options is cli.Cli { file as "FILE" }
+
+fn render(statement: Statement, options: Options) -> Text {
+  if options.json { return json.pretty(json.encode(statement)) + "\n" }
+  if options.sales {
+    return "{report.sales(statement)}\n{report.summary(statement)}"
+  }
+
+  report.summary(statement)
+}
 
 fn report_error(exit_code: u8, message: Str) -> u8 {
   io.report(exit_code, "royalties: {system.unquoted_line(message)}")
@@ -22,7 +36,7 @@ fn main() -> u8 {
   }
 
   statement = recalculate(Records.from_json(source)) catch e { return report_error(1, "{e}") }
-  output = json.pretty(json.encode(statement)) + "\n"
+  output = render(statement, options)
   io.with_stdout(add => add(output)) catch e {
     return report_error(3, "the output is incomplete: {e}")
   }

@@ -1,6 +1,5 @@
 // These tests run the real main on a simulated machine.
 import server/scenarios { CommandResult, run_command, start_command }
-import ./royalties { Statement }
 
 const example: Str = embed "../examples/probes.json"
 
@@ -10,7 +9,7 @@ fn with_tool(scene: fn()) {
 
 test "the example gives the amounts that were worked out by hand" with scenarios {
   with_tool(() => {
-    statement = json.decode<Statement>(run_command("probes.json").stdout)
+    statement = json.decode<Statement>(run_command("probes.json --json").stdout)
     expect statement.years.map(year => year.overpaid()) == [-5000, 17000, 20000]
     expect statement.credit == 32000
     expect statement.schedule.payments.map(payment => payment.cash) == [60000, 60000, 88000]
@@ -55,5 +54,15 @@ test "a reader that goes away ends the command with 141" with scenarios {
     process = start_command("probes.json")
     process.close_output()
     expect process.wait_for_exit(1m) == 141
+  })
+}
+
+const example_report: Str = embed "../examples/probes.txt"
+
+test "the report lists each sale only when it's asked to" with scenarios {
+  (_, some(summary)) = example_report.cut_text("\n\n") else panic("the sales come first")
+  with_tool(() => {
+    expect run_command("probes.json --sales") == CommandResult { stdout: example_report }
+    expect run_command("probes.json") == CommandResult { stdout: summary }
   })
 }

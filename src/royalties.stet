@@ -22,10 +22,12 @@ pub data PaidYear {
 pub fn PaidYear.overpaid(self) -> Amount { @paid - @due }
 
 pub data Statement is Json {
+  paid_through: Year,
   lines: List<Line>,
   markets: List<Market>,
   years: List<PaidYear>,
   overpaid: Amount,  // The difference. It's negative if too little was paid.
+  earlier_credit: Money,
 
   // The difference and any earlier credit come to one or the other of these.
   credit: Money,
@@ -87,10 +89,12 @@ pub fn recalculate(records: Records) -> Statement {
   credit = max(balance, 0)
   bills = coming_bills(totals, records.license, records.paid_through)
   Statement {
+    paid_through: records.paid_through,
     markets: markets(lines, records.paid_through),
     lines,
     years,
     overpaid,
+    earlier_credit: records.earlier_credit,
     credit,
     arrears: max(-balance, 0),
     schedule: schedule(credit, bills),

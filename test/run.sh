@@ -3,7 +3,10 @@
 set -eu
 examples=$(dirname "$0")/../examples
 
-"$PROGRAM" "$examples/probes.json" > out
+"$PROGRAM" --sales "$examples/probes.json" > out
+diff "$examples/probes.txt" out
+
+"$PROGRAM" --json "$examples/probes.json" > out
 grep -qF '"credit": 32000.00' out
 
 code=0
