@@ -1,0 +1,285 @@
+// Compares the library with a plain model of the rules, in a world that's small enough for sales,
+// patents and changes to meet often. The model counts in cents and months, and shares no code with
+// the library.
+import time { Date }
+import ./charge { Rate }
+import ./license { License, Minimum, Rates, Territory }
+import ./money { Amount, FourPlaces }
+import ./patent { BeforeGrant, Event, Patent, Reach, ReachBack, Status, Terms }
+import ./records { Change, Records }
+import ./royalties { recalculate }
+import ./sale { Sale }
+
+type Place = us | de
+type Product = probe | sensor
+
+// There are three days in each year from 2020 to 2024, four months apart.
+type Day = Int where 0 <= it < 15
+type Gap = Int where 0 <= it < 6
+type Cents = Int where 0 <= it <= 100_000
+type FewCents = Int where 0 <= it <= 3000
+type WholePercent = Int where 0 <= it <= 100
+type PaidYears = Int where 0 <= it <= 5
+
+type LossKind = lapse | revocation | narrowing(Product)
+data Loss { kind: LossKind, after_grant: Gap, is_new: Bool }
+
+data PatentSketch {
+  place: Place,
+  only: Product?,
+  filed: Gap,
+  years_short: Gap,
+  grant: (Gap, Bool)?,  // How long after the filing, and whether it's a later change.
+  dropped_before_grant: (Product, Bool)?,
+  losses: [Loss?; 2],
+}
+
+data SaleSketch {
+  product: Product,
+  made_in: Place,
+  sold_in: Place,
+  sold: Day,
+  stored: Gap,
+  net: Cents,
+  to_others: FewCents,
+  billed: FewCents?,
+}
+
+type Back = no | days(Gap) | all
+
+data World {
+  territory: Territory,
+  before_grant: BeforeGrant,
+  lapse: Back,
+  revocation: Back,
+  narrowing: Back,
+  share: WholePercent,
+  minimums: [FewCents; 5],
+  paid_years: PaidYears,
+  earlier_credit: FewCents?,
+  patents: [PatentSketch; 3],
+  sales: [SaleSketch; 8],
+}
+
+// The rate and the floor, in tenths of a percent.
+table rate_of(product: Product, is_patented: Bool) -> (Int, Int) {
+  :probe  | true  => (55, 31)
+  :probe  | false => (23, 10)
+  :sensor | true  => (40, 15)
+  :sensor | false => (15, 15)
+}
+
+fn PatentSketch.granted(self) -> Int { @filed + (@grant?.0 else 0) }
+fn PatentSketch.expires(self) -> Int { 20 - 3 * @years_short }
+fn PatentSketch.claims(self, product: Product) -> Bool { (@only else product) == product }
+
+// Each loss with its day, and whether it's a later change.
+fn PatentSketch.dated_losses(self) -> List<(LossKind, Int, Bool)> {
+  var all = List<(LossKind, Int, Bool)>()
+  if @dropped_before_grant is some((product, is_new)) {
+    all.push((:narrowing(product), @filed + (@granted() - @filed) / 2, is_new))
+  }
+
+  for slot in @losses {
+    if slot is some(loss) {
+      all.push((loss.kind, @granted() + loss.after_grant, loss.is_new))
+    }
+  }
+
+  all.filter(((kind, _, _)) => if kind is :narrowing(product) { @claims(product) } else { true })
+}
+
+// The days on which the patent covers the product, from the first to just past the last.
+fn World.span(self, patent: PatentSketch, product: Product, with_changes: Bool) -> (Int, Int) {
+  is_granted = patent.grant is some((_, is_new)) and (with_changes or not is_new)
+  if not patent.claims(product) or (not is_granted and @before_grant != :patent_rate) {
+    return (0, 0)
+  }
+
+  var end = patent.expires() + 1
+  for (kind, day, is_new) in patent.dated_losses() {
+    if is_new and not with_changes { continue }
+    back = match kind {
+      :lapse => @lapse
+      :revocation => @revocation
+      :narrowing(lost) => if lost == product { @narrowing } else { continue }
+    }
+
+    if @before_grant == :back_royalties and day <= patent.granted() { return (0, 0) }
+    end = min(end, match back {
+      :no => day
+      :days(n) => day - n
+      :all => 0
+    })
+  }
+
+  (if @before_grant == :know_how_rate { patent.granted() } else { patent.filed }, end)
+}
+
+fn World.royalty(self, sale: SaleSketch, with_changes: Bool) -> Int {
+  var is_patented = false
+  for patent in @patents {
+    (first, end) = @span(patent, sale.product, with_changes)
+    if @territory != :sold
+        and patent.place == sale.made_in
+        and first <= sale.sold - sale.stored < end {
+      is_patented = true
+    }
+
+    if @territory != :made and patent.place == sale.sold_in and first <= sale.sold < end {
+      is_patented = true
+    }
+  }
+
+  (rate, floor) = rate_of(sale.product, is_patented)
+  var royalty = (sale.net * rate + 500) / 1000
+  for _ in 0..sale.to_others * @share / 100 {
+    if (royalty - 1) * 1000 >= sale.net * floor { royalty -= 1 }
+  }
+
+  royalty
+}
+
+fn World.due(self, year: Int, with_changes: Bool) -> Int {
+  sales = @sales.filter(sale => sale.sold / 3 == year)
+  earned = sales.sum(sale => if with_changes {
+    @royalty(sale, true)
+  } else {
+    sale.billed else @royalty(sale, false)
+  })
+
+  max(earned, @minimums[year])
+}
+
+// What follows turns a World into the library's records.
+
+fn date_of(day: Int) -> Date {
+  Date.of(2020 + day.floor_div(3), day.floor_mod(3) * 4 + 1, 1) else panic("a date")
+}
+
+fn reach_of(back: Back) -> Reach {
+  match back {
+    :no => :no
+    :days(n) => :months(4 * n)
+    :all => :to_filing
+  }
+}
+
+fn library_rate(product: Product, is_patented: Bool) -> Rate {
+  (percent, floor) = rate_of(product, is_patented)
+  Rate { percent: FourPlaces.units(percent * 1000), floor: FourPlaces.units(floor * 1000) }
+}
+
+fn World.license(self) -> License {
+  License {
+    products: Map.of(
+      Product.all,
+      p => (copy p.name, Rates { patent: library_rate(p, true), know_how: library_rate(p, false) }),
+    ),
+    deductible_percent: FourPlaces(@share),
+    minimums: List.filled_by(5, year => Minimum {
+      from_year: 2020 + year,
+      amount: Amount.units(@minimums[year]),
+    }),
+    patents_count_where: @territory,
+    patent_terms: Terms {
+      before_grant: @before_grant,
+      reach_back: ReachBack {
+        lapse: reach_of(@lapse),
+        narrowing: reach_of(@narrowing),
+        revocation: reach_of(@revocation),
+      },
+    },
+  }
+}
+
+fn PatentSketch.events(self, are_new: Bool) -> List<Event> {
+  var events = List<Event>()
+  for (kind, day, is_new) in @dated_losses() {
+    status: Status = match kind {
+      :lapse => :lapsed
+      :revocation => :revoked
+      :narrowing(product) => :narrowed_to_exclude([product.name])
+    }
+
+    if is_new == are_new { events.push(Event { on: date_of(day), status }) }
+  }
+
+  if @grant is some((_, is_new)) and is_new == are_new {
+    events.push(Event { on: date_of(@granted()), status: :granted })
+  }
+
+  events
+}
+
+fn World.records(self) -> Records {
+  var records = Records {
+    license: @license(),
+    sales: [],
+    paid_through: 2019 + @paid_years,
+    earlier_credit: Amount.units(@earlier_credit else 0),
+  }
+
+  for at, patent in @patents {
+    records.patents.push(Patent {
+      id: "{at}",
+      country: patent.place.name.upper_ascii(),
+      products: Product.all.filter(p => patent.claims(p)).map(p => copy p.name),
+      filed_on: date_of(patent.filed),
+      expires_on: date_of(patent.expires()),
+      history: patent.events(false),
+    })
+
+    for event in patent.events(true) {
+      records.changes.push(Change { patent: "{at}", on: event.on, status: event.status })
+    }
+  }
+
+  for at, sale in @sales {
+    records.sales.push(Sale {
+      id: "{at}",
+      product: sale.product.name,
+      made_in: sale.made_in.name.upper_ascii(),
+      made_on: if sale.stored > 0 { date_of(sale.sold - sale.stored) } else { none },
+      sold_in: sale.sold_in.name.upper_ascii(),
+      sold_on: date_of(sale.sold),
+      net_sales: Amount.units(sale.net),
+      paid_to_others: Amount.units(sale.to_others),
+      billed: if sale.sold / 3 < @paid_years and sale.billed is some(cents) {
+        Amount.units(cents)
+      } else {
+        none
+      },
+    })
+  }
+
+  records
+}
+
+test "the statement agrees with the model" (world: World) {
+  statement = recalculate(world.records())
+  for at, sale in world.sales {
+    expect statement.lines[at].before.charge.royalty.units == world.royalty(sale, false)
+    expect statement.lines[at].after.charge.royalty.units == world.royalty(sale, true)
+  }
+
+  var overpaid = 0
+  for year in 0..world.paid_years { overpaid += world.due(year, false) - world.due(year, true) }
+  expect statement.overpaid.units == overpaid
+  expect statement.markets.sum(market => market.overbilled())
+    == statement.years.sum(year => year.billed - year.earned)
+
+  balance = overpaid + (world.earlier_credit else 0)
+  expect statement.arrears.units == max(-balance, 0)
+
+  var credit = max(balance, 0), payments = List<Int>()
+  for year in world.paid_years..5 {
+    if world.sales.all(sale => sale.sold / 3 < year) { break }
+    payment = max(world.due(year, true) - credit, world.minimums[year])
+    credit -= world.due(year, true) - payment
+    payments.push(payment)
+  }
+
+  expect statement.schedule.payments.map(payment => payment.cash.units) == payments
+  expect statement.schedule.unused.units == credit
+}
