@@ -1,14 +1,14 @@
 Sales
-Sale         Sold on     Covered by         Net sales       Gross  Deduction      Earned     Billed
-24-1         2024-06-30  US-1 US-2 DE-1  1,000,000.00   50,000.00       0.00   50,000.00  50,000.00
-24-2         2024-06-30  JP-1              200,000.00    8,000.00       0.00    8,000.00   3,000.00
-25-1         2025-06-30  US-2              900,000.00   45,000.00  18,000.00   27,000.00  27,000.00
-25-2         2025-06-30  (know-how)        800,000.00   16,000.00   8,000.00    8,000.00  30,000.00
-26-1         2026-06-30  (know-how)      1,200,000.00   24,000.00       0.00   24,000.00  60,000.00
-26-2         2026-06-30  US-2              500,000.00   20,000.00       0.00   20,000.00  20,000.00
-forecast-27  2027-06-30  US-2            2,000,000.00   80,000.00       0.00   80,000.00
-forecast-28  2028-06-30  (know-how)      2,500,000.00   50,000.00       0.00   50,000.00
-forecast-29  2029-06-30  US-2 JP-1       2,500,000.00  100,000.00       0.00  100,000.00
+Sale         Sold on     Covered by     Net sales       Gross  Deduction      Earned     Billed
+24-1         2024-06-30  US-1        1,000,000.00   50,000.00       0.00   50,000.00  50,000.00
+24-2         2024-06-30  JP-1          200,000.00    8,000.00       0.00    8,000.00   3,000.00
+25-1         2025-06-30  US-2          900,000.00   45,000.00  18,000.00   27,000.00  27,000.00
+25-2         2025-06-30  (know-how)    800,000.00   16,000.00   8,000.00    8,000.00  30,000.00
+26-1         2026-06-30  (know-how)  1,200,000.00   24,000.00       0.00   24,000.00  60,000.00
+26-2         2026-06-30  US-2          500,000.00   20,000.00       0.00   20,000.00  20,000.00
+forecast-27  2027-06-30  US-2        2,000,000.00   80,000.00       0.00   80,000.00
+forecast-28  2028-06-30  (know-how)  2,500,000.00   50,000.00       0.00   50,000.00
+forecast-29  2029-06-30  US-2        2,500,000.00  100,000.00       0.00  100,000.00
 
 By product and country, before minimums
 Product  Made in  Sold in     Billed     Earned  Overbilled

@@ -10,13 +10,13 @@ pub fn summary(statement: Statement) -> Text {
   (sections + [credit_schedule(statement.schedule)]).join("\n")
 }
 
-// Lists every sale, with the patents that cover it now. One that's still to be paid for has no
+// Lists every sale, with a patent that covers it now. One that's still to be paid for has no
 // billed royalty.
 pub fn sales(statement: Statement) -> Text {
   rows: List<List<Text>> = statement.lines.map(line => [
     line.sale.id,
     "{line.sale.sold_on}",
-    if line.after.basis is :patent { line.after.patents.join(" ") } else { "(know-how)" },
+    line.after.covered_by else "(know-how)",
     shown(line.sale.net_sales),
     shown(line.after.charge.gross),
     shown(line.after.charge.deduction),

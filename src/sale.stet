@@ -19,8 +19,8 @@ pub data Sale {
 
 pub type Basis = patent | know_how
 
-// `patents` has the ids of all that cover the sale.
-pub data Price { basis: Basis, patents: List<Text>, charge: Charge }
+// One patent is enough to explain the patent rate, so `covered_by` has the id of the first.
+pub data Price { basis: Basis, covered_by: Text?, charge: Charge }
 
 pub fn Sale.is_covered_by(self, patent: Patent, license: License) -> Bool {
   terms = license.patent_terms
@@ -44,13 +44,9 @@ pub fn Sale.price(self, rates: Rates, license: License, patents: [Patent]) -> Pr
     deductible(@paid_to_others, license.deductible_percent),
   )
 
-  var ids = List<Text>()
-  for patent in patents {
-    if @is_covered_by(patent, license) { ids.push(patent.id) }
-  }
-
-  basis: Basis = if ids.is_empty() { :know_how } else { :patent }
+  first = patents.first_where(patent => @is_covered_by(patent, license))
+  basis: Basis = if first is none { :know_how } else { :patent }
   rate = if basis is :patent { rates.patent } else { rates.know_how }
   allowed = deductible(@paid_to_others, license.deductible_percent)
-  Price { basis, patents: ids, charge: charge(@net_sales, rate, allowed) }
+  Price { basis, covered_by: first?.id, charge: charge(@net_sales, rate, allowed) }
 }

@@ -9,7 +9,8 @@ test "three patents in two countries cost the same as one" {
   first = patent_in("US", [grant])
   all = [first, Patent { ..first, id: "US-2" }, patent_in("DE", [grant])]
   price = export_to_germany().price(usual_rates, usual_license(), all)
-  expect price.patents == ["US-1", "US-2", "DE-1"]
+  expect all.all(patent => export_to_germany().is_covered_by(patent, usual_license()))
+  expect price.covered_by == "US-1"
   expect price.charge.royalty == 50
   expect export_to_germany().price(usual_rates, usual_license(), [first]).charge.royalty == 50
 }
@@ -18,7 +19,7 @@ test "a sale that no patent covers bears the know-how rate" {
   expect export_to_germany().price(usual_rates, usual_license(), [patent_in("JP", [grant])])
     == Price {
       basis: :know_how,
-      patents: [],
+      covered_by: none,
       charge: Charge { gross: 20, deduction: 0, royalty: 20 },
     }
 }
@@ -26,7 +27,9 @@ test "a sale that no patent covers bears the know-how rate" {
 fn covering_export(patents_count_where: Territory) -> List<Text> {
   license = License { ..usual_license(), patents_count_where }
   patents = [patent_in("US", [grant]), patent_in("DE", [grant])]
-  export_to_germany().price(usual_rates, license, patents).patents
+  patents
+    .filter(patent => export_to_germany().is_covered_by(patent, license))
+    .map(patent => copy patent.id)
 }
 
 test "the license says whether making counts, or selling, or both" {
