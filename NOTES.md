@@ -22,3 +22,24 @@ SPEC.md is silent on these. Each is followed by what the program does today.
 5. Losing a patent never raises a royalty.
 6. Credits never reduce a payment below the annual minimum.
 7. No credit is lost, and none is used twice.
+
+## Other rules
+- A status applies from the start of its day, and a patent covers the day that it expires.
+- Making is judged on the day the goods were made, so stock made before a lapse is still covered.
+- A reach in months starts on the same day of the month, or on the last day of a shorter month.
+- A royalty is rounded for each sale, with half a cent going up. A deduction is rounded down, and
+  the floor up.
+- What the floor keeps a sale from deducting isn't carried to another sale or year.
+- Royalties count toward their own year's minimum. Neither a shortfall nor an excess carries over.
+- A year that's been paid for is taken to have been paid in full, with any shortfall.
+- Overpaid and underpaid years are netted, and arrears are met from any earlier credit first.
+- A year that's still open gives no difference. Its sales are billed at the new rates in the
+  schedule, whose payment includes any installments that were already made.
+- The know-how rate and floor can't be above the patent's, or losing a patent could raise a royalty.
+- Net sales can't be negative, so returns are taken off the sale that they belong to.
+- Country codes are only compared with each other, so UK isn't GB, and EP isn't DE.
+- A patent can't be restored. Remove the lapse if the restoration left no gap, and otherwise enter
+  the rest of its term as another patent.
+- Records are refused for an unknown field, a repeated id, a product that the license doesn't list,
+  a change to an unknown patent or before its filing, a narrowing of a product that wasn't covered,
+  a second grant or one after a lapse or revocation, or a billed royalty in an unpaid year.
