@@ -56,9 +56,9 @@ decimal places. A rate of 2.5 means 2.5%. A country is two capital letters, and 
 | `paid_through` | The last year that's been paid for. Later sales, real or forecast, make the schedule | |
 | `earlier_credit` | Credit that an earlier recalculation left unused | 0 |
 
-Enter all of a year's sales or none from that year and before, since they count toward its minimum
-together. Once a statement is settled, move its changes into the patents' histories, and remove or
-update any `billed` amounts, or the next statement will count them again.
+Start at any year, but enter all of the sales from then on, since a year's sales count toward its
+minimum together. Once a statement is settled, move its changes into the patents' histories, and
+remove or update any `billed` amounts, or the next statement will count them again.
 
 ## What's proved
 
@@ -66,8 +66,8 @@ These hold for every statement that the library returns.
 
 - Each sale has one royalty. It's at the patent rate if any patent covers the sale, and otherwise at
   the know-how rate.
-- A patent covers nothing outside its country, products and term, or after its loss. From its grant,
-  it covers all of those until a loss applies.
+- A patent covers nothing outside its country, products and term, or after its loss. If no loss
+  reaches back, it covers all of those from its grant until they're lost.
 - A deduction is never more than the license's share, and never takes the rate below the floor, even
   by a fraction of a cent. It's taken in full where the floor allows.
 - When the changes are all losses, no sale's royalty is higher with them than without.
@@ -82,8 +82,9 @@ These hold for every statement that the library returns.
 
 - Which patents a change is applied to, which products a loss takes away, and how the two countries
   and dates of a sale are tried against a patent.
-- Where a reach in months begins, and what an application covers under `"patent_rate"` and
-  `"back_royalties"`.
+- Which `reach_back` term goes with each kind of loss, where a reach in months begins, and what an
+  application covers under `"patent_rate"` and `"back_royalties"`.
+- That a sale's `billed` amount stands in for its old royalty.
 - That the schedule runs to the last sale's year, and the totals by product and country.
 - That sound records are accepted and contradictory ones refused, reading JSON, and the report.
 
