@@ -66,3 +66,28 @@ test "the report lists each sale only when it's asked to" with scenarios {
     expect run_command("probes.json") == CommandResult { stdout: summary }
   })
 }
+
+// The sale bears 50 at the patent rate. It comes on the day before its patent is lost.
+const sale_before_a_loss = """
+  \{"license": \{TERMS "products": \{"probe":
+     \{"patent": \{"percent": 5, "floor": 3}, "know_how": \{"percent": 2, "floor": 1}}}},
+   "patents": [\{"id": "US-1", "country": "US", "products": ["probe"], "filed_on": "2010-01-01",
+     "expires_on": "2029-12-31", "history": [\{"on": "2012-01-01", "status": "granted"}]}],
+   "changes": [\{"patent": "US-1", "on": "2021-06-02", "status": LOSS}],
+   "sales": [\{"id": "1", "product": "probe", "made_in": "US", "sold_in": "US",
+     "sold_on": "2021-06-01", "net_sales": 1000}],
+   "paid_through": 2021}
+  """
+
+test "a term that's left out of the file doesn't let a loss reach back" with scenarios {
+  loss = each(`"lapsed"`, `"revoked"`, `{"narrowed_to_exclude": ["probe"]}`)
+  terms = each("", `"patent_terms": {},`, `"patent_terms": {"reach_back": {}},`)
+  with_tool(() => {
+    run = run_command(
+      "--json",
+      input: sale_before_a_loss.replace("TERMS", terms).replace("LOSS", loss),
+    )
+    statement = json.decode<Statement>(run.stdout)
+    expect statement.lines[0].earned() == 50 and statement.overpaid == 0
+  })
+}

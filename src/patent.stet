@@ -1,5 +1,5 @@
 // Which products a patent covers, where and when.
-import time { Date }
+import time { Date, month_length }
 
 // Only capitals are allowed, so that "us" can't quietly miss a patent in "US".
 pub type Country = Text where is_country_code(it), "must be two capital letters, such as US"
@@ -36,7 +36,19 @@ pub data ReachBack { lapse: Reach = :no, narrowing: Reach = :no, revocation: Rea
 // What the license says about when a patent counts. Where it's silent, nothing reaches back.
 pub data Terms { before_grant: BeforeGrant = :know_how_rate, reach_back: ReachBack = ReachBack {} }
 
+// A term that's left out gives neither a grant nor a loss any reach.
+claim ReachBack {} == ReachBack { lapse: :no, narrowing: :no, revocation: :no }
+claim Terms {} == Terms { before_grant: :know_how_rate, reach_back: ReachBack {} }
+
 pub fn Terms.reach_of(self, status: Status) -> Reach {
+  // Each kind of loss goes by the license's term for that kind, and by no other.
+  claim if status is :lapsed { result == @reach_back.lapse }
+  claim if status is :narrowed_to_exclude(_) { result == @reach_back.narrowing }
+  claim if status is :revoked { result == @reach_back.revocation }
+
+  // Nothing reaches back under a license that's silent.
+  claim if @reach_back == ReachBack {} { result is :no }
+
   match status {
     :granted => :no
     :lapsed => @reach_back.lapse
@@ -49,6 +61,7 @@ pub fn Terms.reach_of(self, status: Status) -> Reach {
 pub fn Reach.applies(self, lost_on: Date, day: Date) -> Bool {
   claim if lost_on <= day or self is :to_filing { result }
   claim if day < lost_on and self is :no { not result }
+  claim if self is :months(count) { result == is_within_months(day, count, lost_on) }
 
   if lost_on <= day { return true }
   match self {
@@ -61,8 +74,20 @@ pub fn Reach.applies(self, lost_on: Date, day: Date) -> Bool {
   }
 }
 
+// Whether `day` is no more than `count` months before `later`. The count begins on the same day of
+// the month, or on the last day of a month that's too short to have it.
+pub spec fn is_within_months(day: Date, count: Int, later: Date) -> Bool {
+  apart = (later.year - day.year) * 12 + later.month - day.month
+  apart < count
+    or (apart == count and (day.day >= later.day or day.day == month_length(day.year, day.month)))
+}
+
 // Whether this event ends the patent's cover of the product.
 pub fn Event.is_loss_of(self, product: Str) -> Bool {
+  claim if @status is :granted { not result }
+  claim if @status is :lapsed | :revoked { result }
+  claim if @status is :narrowed_to_exclude(excluded) { result == excluded.has(product) }
+
   match @status {
     :granted => false
     :lapsed | :revoked => true
