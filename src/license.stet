@@ -27,6 +27,10 @@ pub data License {
   patent_terms: Terms = Terms {},
 }
 
+// A license that's silent counts patents in both countries, and lets no change reach back.
+claim License { products: Map() }.patents_count_where is :made_or_sold
+claim License { products: Map() }.patent_terms == Terms {}
+
 pub fn License.minimum_in(self, year: Year) -> Money {
   claim if (every step in @minimums { step.from_year > year }) {
     result == 0

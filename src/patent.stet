@@ -125,11 +125,42 @@ pub fn Patent.covers(self, terms: Terms, product: Str, country: Str, day: Date) 
     result
   }
 
+  // Under any license, the cover runs from where the license begins it to where a loss reaches.
+  claim result
+    == (@country == country
+      and @products.has(product)
+      and @filed_on <= day <= @expires_on
+      and @counts_on(day, terms.before_grant, product)
+      and every event in @history { not event.ends_cover_on(day, terms, product) })
+
   @country == country
     and @filed_on <= day <= @expires_on
     and @products.has(product)
     and @has_begun(terms, product, day)
     and not @is_lost(terms, product, day)
+}
+
+// Whether the license counts the patent or its application on a day in its term.
+pub spec fn Patent.counts_on(self, day: Date, before_grant: BeforeGrant, product: Str) -> Bool {
+  match before_grant {
+    :know_how_rate => any grant in @history { grant.status is :granted and grant.on <= day }
+    :patent_rate => true
+    :back_royalties => any grant in @history {
+      grant.status is :granted and every loss in @history {
+        if loss.is_loss_of(product) { grant.on < loss.on }
+      }
+    }
+  }
+}
+
+// Whether this is a loss of the product that came by that day, or that the license carries back to
+// it.
+pub spec fn Event.ends_cover_on(self, day: Date, terms: Terms, product: Str) -> Bool {
+  @is_loss_of(product) and match terms.reach_of(@status) {
+    :no => @on <= day
+    :months(count) => is_within_months(day, count, @on)
+    :to_filing => true
+  }
 }
 
 fn Patent.has_begun(self, terms: Terms, product: Str, day: Date) -> Bool {

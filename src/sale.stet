@@ -23,6 +23,13 @@ pub type Basis = patent | know_how
 pub data Price { basis: Basis, covered_by: Text?, charge: Charge }
 
 pub fn Sale.is_covered_by(self, patent: Patent, license: License) -> Bool {
+  // Making is judged where and when the goods were made, and selling where and when they were sold.
+  spec is_made = patent.covers(license.patent_terms, @product, @made_in, @made_on else @sold_on)
+  spec is_sold = patent.covers(license.patent_terms, @product, @sold_in, @sold_on)
+  claim if license.patents_count_where is :made_or_sold { result == (is_made or is_sold) }
+  claim if license.patents_count_where is :made { result == is_made }
+  claim if license.patents_count_where is :sold { result == is_sold }
+
   terms = license.patent_terms
   where_made = patent.covers(terms, @product, @made_in, @made_on else @sold_on)
   where_sold = patent.covers(terms, @product, @sold_in, @sold_on)
@@ -36,6 +43,26 @@ pub fn Sale.is_covered_by(self, patent: Patent, license: License) -> Bool {
 // `rates` are the license's for this sale's product.
 pub fn Sale.price(self, rates: Rates, license: License, patents: [Patent]) -> Price {
   claim (result.basis is :patent) == any patent in patents { @is_covered_by(patent, license) }
+
+  // Nobody pays the patent rate without a patent on the product in one of the sale's two countries,
+  // which was filed by the sale, and had neither expired nor been lost when the goods were made.
+  claim if result.basis is :patent {
+    any patent in patents {
+      patent.products.has(@product)
+        and (patent.country == @made_in or patent.country == @sold_in)
+        and patent.filed_on <= @sold_on
+        and (@made_on else @sold_on) <= patent.expires_on
+        and every event in patent.history {
+          if event.is_loss_of(@product) { (@made_on else @sold_on) < event.on }
+        }
+    }
+  }
+
+  // The patent that's named is one that covers the sale.
+  claim (result.covered_by is none) == (result.basis is :know_how)
+  claim if result.covered_by is some(id) {
+    any patent in patents { patent.id == id and @is_covered_by(patent, license) }
+  }
 
   // There's one royalty, which depends on whether any patent covers the sale and not on how many.
   claim result.charge == charge(
