@@ -15,6 +15,12 @@ pub fn Line.billed(self) -> Money { @sale.billed else @before.charge.royalty }
 pub fn Line.earned(self) -> Money { @after.charge.royalty }
 
 pub fn line_for(sale: Sale, license: License, before: [Patent], after: [Patent]) -> Line {
+  // Both prices are at the rates for the sale's own product.
+  claim result.sale == sale
+  claim license.products.get(sale.product) is some(own)
+    and result.before == sale.price(own, license, before)
+    and result.after == sale.price(own, license, after)
+
   rates = license.products.get(sale.product) else panic("the check refuses an unlisted product")
   Line {
     sale,

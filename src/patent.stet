@@ -185,6 +185,9 @@ fn Patent.is_lost(self, terms: Terms, product: Str, day: Date) -> Bool {
 
 // The patent with more events in its history.
 pub fn Patent.after(self, events: [Event]) -> Patent {
+  claim result.history == @history + events
+  claim Patent { ..result, history: @history } == self
+
   var patent = self
   patent.history.extend(events)
   patent

@@ -66,9 +66,27 @@ pub fn Records.changes_to(self, patent: Patent) -> List<Event> {
 }
 
 // The patent with its later changes.
-pub fn Records.updated(self, patent: Patent) -> Patent { patent.after(@changes_to(patent)) }
+pub fn Records.updated(self, patent: Patent) -> Patent {
+  claim @is_update_of(patent, result)
 
-pub fn Records.patents_now(self) -> List<Patent> { @patents.map(patent => @updated(patent)) }
+  patent.after(@changes_to(patent))
+}
+
+pub fn Records.patents_now(self) -> List<Patent> {
+  claim result.size == @patents.size
+  claim every at, patent in @patents { @is_update_of(patent, result[at]) }
+
+  @patents.map(patent => @updated(patent))
+}
+
+// A patent keeps its history, and gets each change that names it and no other.
+pub spec fn Records.is_update_of(self, patent: Patent, now: Patent) -> Bool {
+  Patent { ..now, history: patent.history } == patent and every event: Event {
+    now.history.has(event)
+      == (patent.history.has(event)
+        or @changes.has(Change { patent: patent.id, on: event.on, status: event.status }))
+  }
+}
 
 pub fn Records.check(self) {
   claim if succeeds {

@@ -101,12 +101,21 @@ pub fn recalculate(records: Records) -> Statement {
   }
 }
 
+// These read a line's fields, so that a slip in one of its methods can't change the claims too.
 spec fn billed_in(year: Int, lines: [Line]) -> Int {
-  lines.sum(line => if line.year() == year { line.billed().units } else { 0 })
+  lines.sum(line => if line.sale.sold_on.year == year {
+    (line.sale.billed else line.before.charge.royalty).units
+  } else {
+    0
+  })
 }
 
 spec fn earned_in(year: Int, lines: [Line]) -> Int {
-  lines.sum(line => if line.year() == year { line.earned().units } else { 0 })
+  lines.sum(line => if line.sale.sold_on.year == year {
+    line.after.charge.royalty.units
+  } else {
+    0
+  })
 }
 
 spec fn is_right(year: PaidYear, lines: [Line], license: License) -> Bool {
