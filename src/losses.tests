@@ -1,0 +1,30 @@
+import ./money { Amount }
+import ./records { Change }
+import ./samples { change }
+
+// The example has a lapse, a narrowing, a revocation and a late grant, with sales among them.
+const example: [u8] = embed "../examples/probes.json"
+
+// How much lower each royalty is when the example has one more loss, for those that differ.
+fn savings_from(loss: Change) -> List<Text> {
+  var records = Records.from_json(example)
+  lines = recalculate(records).lines
+  records.changes.insert(1, loss)
+  var savings = List<Text>()
+  for at, line in recalculate(records).lines {
+    saved: Amount = lines[at].earned() - line.earned()
+    if saved != 0 { savings.push("{line.sale.id} {saved}") }
+  }
+
+  savings
+}
+
+test "one more loss lowers the later sales that nothing else covers" {
+  expect savings_from(change("US-2", "2026-06-30", :lapsed))
+    == ["26-2 12500.00", "forecast-27 50000.00"]
+}
+
+test "losing what's already lost changes nothing" {
+  expect savings_from(change("US-1", "2026-01-01", :lapsed)) == []
+  expect savings_from(change("US-1", "2025-01-15", :lapsed)) == []
+}
