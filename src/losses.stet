@@ -2,7 +2,7 @@
 import ./charge { a_lower_rate_never_costs_more, deductible }
 import ./license { License }
 import ./line { line_for }
-import ./patent { Patent }
+import ./patent { Event, Patent, Terms, is_within_months }
 import ./records { Records }
 import ./royalties { recalculate }
 import ./sale { Sale }
@@ -37,6 +37,97 @@ pub proof fn more_losses_never_raise_a_royalty(records: Records, more: Records) 
         more.patents_now(),
       )
     }
+  }
+}
+
+// The price of a sale stays just as it was, unless one of the new losses bears on it.
+pub proof fn more_losses_spare_other_sales(records: Records, more: Records, at: Size) {
+  require has_more_losses(more, records), at < records.sales.size
+  require every change in more.changes {
+    records.changes.has(change) or every patent in records.patents_now() {
+      if patent.id == change.patent {
+        not bears_on(
+          Event { on: change.on, status: change.status },
+          patent,
+          records.sales[at],
+          records.license.patent_terms,
+        )
+      }
+    }
+  }
+
+  claim if recalculate(records) returns statement and recalculate(more) returns revised {
+    revised.lines[at] == statement.lines[at]
+  }
+
+  if recalculate(records) returns _ and recalculate(more) returns _ {
+    the_patents_lose_more(records, more)
+    prove every i, patent in records.patents_now() {
+      is_spared(records.sales[at], records.license.patent_terms, patent, more.patents_now()[i])
+    }
+
+    a_spared_sale_costs_the_same(
+      records.sales[at],
+      records.license,
+      records.patents_now(),
+      more.patents_now(),
+    )
+  }
+}
+
+// A loss bears only on its own products and country, and on an earlier sale only if the license
+// says so.
+pub spec fn bears_on(loss: Event, patent: Patent, sale: Sale, terms: Terms) -> Bool {
+  is_reached = match terms.reach_of(loss.status) {
+    :no => false
+    :months(count) => is_within_months(sale.sold_on, count, loss.on)
+    :to_filing => true
+  }
+
+  // Back royalties are only for what's granted, so they're forfeited by a loss before the grant.
+  is_forfeited = terms.before_grant is :back_royalties
+    and any grant in patent.history { grant.status is :granted and loss.on <= grant.on }
+
+  patent.products.has(sale.product)
+    and loss.is_loss_of(sale.product)
+    and (patent.country == sale.made_in or patent.country == sale.sold_in)
+    and (loss.on <= sale.sold_on or is_reached or is_forfeited)
+}
+
+spec fn is_spared(sale: Sale, terms: Terms, patent: Patent, weaker: Patent) -> Bool {
+  every loss in weaker.history {
+    patent.history.has(loss) or not bears_on(loss, patent, sale, terms)
+  }
+}
+
+proof fn a_spared_sale_keeps_its_cover(
+  sale: Sale,
+  license: License,
+  patent: Patent,
+  weaker: Patent,
+) {
+  require is_weaker(weaker, patent), is_spared(sale, license.patent_terms, patent, weaker)
+
+  claim sale.is_covered_by(weaker, license) == sale.is_covered_by(patent, license)
+}
+
+proof fn a_spared_sale_costs_the_same(
+  sale: Sale,
+  license: License,
+  patents: [Patent],
+  weaker: [Patent],
+) {
+  require are_weaker(weaker, patents)
+  require every at, patent in patents { is_spared(sale, license.patent_terms, patent, weaker[at]) }
+
+  claim if license.products.get(sale.product) is some(rates) {
+    sale.price(rates, license, weaker) == sale.price(rates, license, patents)
+  }
+
+  prove every at in 0..patents.size {
+    sale.is_covered_by(weaker[at], license) == sale.is_covered_by(patents[at], license)
+  } by {
+    a_spared_sale_keeps_its_cover(sale, license, patents[at], weaker[at])
   }
 }
 

@@ -28,3 +28,19 @@ test "losing what's already lost changes nothing" {
   expect savings_from(change("US-1", "2026-01-01", :lapsed)) == []
   expect savings_from(change("US-1", "2025-01-15", :lapsed)) == []
 }
+
+test "a loss on the day after a sale spares it, even one that bears back royalties" {
+  expect savings_from(change("US-2", "2026-07-01", :lapsed)) == ["forecast-27 50000.00"]
+  expect savings_from(change("JP-1", "2026-08-21", :lapsed)) == []
+}
+
+test "one more revocation reaches back the license's twelve months, and no further" {
+  expect savings_from(change("US-2", "2027-06-30", :revoked))
+    == ["26-2 12500.00", "forecast-27 50000.00"]
+  expect savings_from(change("US-2", "2027-07-01", :revoked)) == ["forecast-27 50000.00"]
+}
+
+test "a product that's dropped by the day of a late grant forfeits its back royalties" {
+  dropped = change("JP-1", each("2025-01-01", "2026-08-20"), :narrowed_to_exclude(["sensor"]))
+  expect savings_from(dropped) == ["24-2 5000.00"]
+}
