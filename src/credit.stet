@@ -42,6 +42,9 @@ pub fn schedule(credit: Money, bills: [Bill]) -> Schedule {
       == if at == 0 { credit } else { result.payments[at - 1].credit_left }
   }
 
+  // What ends up unused was on hand in every year.
+  claim every payment in result.payments { payment.credit_left >= result.unused }
+
   var payments = List<Payment>(), left = credit
   for bill in bills {
     credit_used = min(left, bill.due() - bill.minimum)

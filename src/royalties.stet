@@ -79,6 +79,46 @@ pub fn recalculate(records: Records) -> Statement {
     }
   }
 
+  // The schedule runs to the year of the last sale, so no year that could use credit is left out.
+  claim if succeeds {
+    every sale in records.sales {
+      sale.sold_on.year <= records.paid_through + result.schedule.payments.size
+    }
+  }
+
+  // It bills no year beyond that, and the paid years begin with the first sale's.
+  claim if succeeds and result.schedule.payments.last() is some(last) {
+    any sale in records.sales { sale.sold_on.year == last.bill.year }
+  }
+
+  claim if succeeds and result.years.first() is some(first) {
+    any sale in records.sales { sale.sold_on.year == first.year }
+  }
+
+  // Each year is paid in full, and uses all of the credit that's left or all that its minimum
+  // allows.
+  claim if succeeds {
+    every at, payment in result.schedule.payments {
+      payment.bill.minimum == records.license.minimum_in(payment.bill.year)
+        and payment.cash + payment.credit_used == max(payment.bill.earned, payment.bill.minimum)
+        and payment.credit_left + payment.credit_used
+          == (if at == 0 { result.credit } else { result.schedule.payments[at - 1].credit_left })
+        and (payment.credit_left == 0 or payment.cash == payment.bill.minimum)
+    }
+  }
+
+  // While credit goes unused, the manufacturer never pays more than the minimum.
+  claim if succeeds and result.schedule.unused > 0 {
+    every payment in result.schedule.payments {
+      payment.cash == records.license.minimum_in(payment.bill.year)
+    }
+  }
+
+  // The statement repeats these as they were entered.
+  claim if succeeds {
+    result.paid_through == records.paid_through and result.earlier_credit == records.earlier_credit
+  }
+
   records.check()
   patents_now = records.patents_now()
   lines = records.sales.map(sale => line_for(sale, records.license, records.patents, patents_now))
@@ -140,6 +180,12 @@ fn totals_by_year(lines: [Line]) -> Map<Year, Totals> {
     every line in lines { result.has(line.year()) }
   }
 
+  claim if succeeds {
+    every year, _ in result {
+      any line in lines { line.year() == year }
+    }
+  }
+
   var totals = Map<Year, Totals>()
   for line in lines {
     edit sums = totals.get_or_insert(line.year(), Totals {})
@@ -154,6 +200,7 @@ fn totals_by_year(lines: [Line]) -> Map<Year, Totals> {
 fn paid_years(totals: Map<Year, Totals>, license: License, last: Year) -> List<PaidYear> {
   claim every at, year in result { year.year == last - result.size + 1 + at }
   claim every year, _ in totals { year > last - result.size }
+  claim if result.first() is some(first) { totals.has(first.year) }
 
   first = totals.keys().min() else return []
   var years = List<PaidYear>()
@@ -175,6 +222,9 @@ fn coming_bills(totals: Map<Year, Totals>, license: License, paid_through: Year)
       and bill.earned == (totals.get(bill.year) else Totals {}).earned
       and bill.minimum == license.minimum_in(bill.year)
   }
+
+  claim every year, _ in totals { year <= paid_through + result.size }
+  claim if result.last() is some(last) { totals.has(last.year) }
 
   last = totals.keys().max() else return []
   var bills = List<Bill>()
