@@ -68,6 +68,7 @@ pub fn Records.changes_to(self, patent: Patent) -> List<Event> {
 // The patent with its later changes.
 pub fn Records.updated(self, patent: Patent) -> Patent {
   claim @is_update_of(patent, result)
+  claim result.history == @events_of(patent)
 
   patent.after(@changes_to(patent))
 }
@@ -88,7 +89,45 @@ pub spec fn Records.is_update_of(self, patent: Patent, now: Patent) -> Bool {
   }
 }
 
+// Whether the records hang together.
+pub spec fn Records.is_sound(self) -> Bool {
+  (every at, patent in @patents {
+    every earlier in @patents[..at] { earlier.id != patent.id }
+  })
+    and (every patent in @patents { is_sound_patent(patent, @events_of(patent), @license) })
+    and (every change in @changes {
+      any patent in @patents { patent.id == change.patent }
+    })
+    and every at, sale in @sales {
+      @license.products.has(sale.product)
+        and (sale.billed is none or sale.sold_on.year <= @paid_through)
+        and every earlier in @sales[..at] { earlier.id != sale.id }
+    }
+}
+
+spec fn Records.events_of(self, patent: Patent) -> [Event] {
+  own = @changes.filter(change => change.patent == patent.id)
+  patent.history + own.map(change => Event { on: change.on, status: change.status })
+}
+
+spec fn is_sound_patent(patent: Patent, events: [Event], license: License) -> Bool {
+  (every product in patent.products { license.products.has(product) })
+    and events.count(event => event.status is :granted) <= 1
+    and every event in events {
+      patent.filed_on <= event.on and match event.status {
+        :granted => every end in events {
+          if end.status is :lapsed | :revoked { event.on <= end.on }
+        }
+        :lapsed | :revoked => true
+        :narrowed_to_exclude(excluded) => every product in excluded { patent.products.has(product) }
+      }
+    }
+}
+
 pub fn Records.check(self) {
+  // Sound records are always accepted, and no others are.
+  claim succeeds == @is_sound()
+
   claim if succeeds {
     every at, sale in @sales {
       @license.products.has(sale.product)
@@ -97,7 +136,18 @@ pub fn Records.check(self) {
   }
 
   var patent_ids = Set<Str>()
-  for patent in @patents {
+  for at, patent in @patents {
+    invariant every done in @patents[..at] { patent_ids.has(done.id) }
+    invariant every id in patent_ids {
+      any done in @patents[..at] { done.id == id }
+    }
+
+    invariant every i in 0..at {
+      every earlier in @patents[..i] { earlier.id != @patents[i].id }
+    }
+
+    invariant every done in @patents[..at] { is_sound_patent(done, @events_of(done), @license) }
+
     if not patent_ids.add(patent.id) { fail Problem.repeated_patent(patent.id) }
     check_patent(@updated(patent), @license)
   }
@@ -120,6 +170,8 @@ pub fn Records.check(self) {
 }
 
 fn check_patent(patent: Patent, license: License) {
+  claim succeeds == is_sound_patent(patent, patent.history, license)
+
   if patent.products.first_where(product => not license.products.has(product)) is some(product) {
     fail Problem.patent_on_unlicensed_product(patent.id, product)
   }

@@ -55,3 +55,20 @@ test "only a year that's been paid for can have a billed royalty" {
   expect records_of([Sale { ..sale_on("2023-01-01", 1), billed: 1 }])
     .check() fails :billed_in_unpaid_year("2023-01-01")
 }
+
+table Refusal | problem: Problem                        | message: Str {
+  billed      | :billed_in_unpaid_year("S")             | "sale S has a billed royalty, but its year is after paid_through"
+  repeated    | :repeated_patent("P")                   | "patent P is entered twice"
+  unknown     | :unknown_patent("P")                    | "a change names patent P, which isn't entered"
+  sold        | :sale_of_unlicensed_product("S", "x")   | "sale S is of x, which the license doesn't list"
+  covered     | :patent_on_unlicensed_product("P", "x") | "patent P covers x, which the license doesn't list"
+  excluded    | :excludes_uncovered_product("P", "x")   | "patent P is narrowed to exclude x, which it never covered"
+  early       | :changed_before_filing("P")             | "patent P changes status before it's filed"
+  twice       | :granted_twice("P")                     | "patent P is granted twice"
+  late        | :granted_after_loss("P")                | "patent P is granted after it lapsed or was revoked"
+}
+
+test "a refusal names the record to mend" {
+  refusal = each(Refusal.all)
+  expect "{refusal.problem}" == refusal.message
+}

@@ -6,7 +6,7 @@ import ./license { License }
 import ./line { Line, line_for }
 import ./market { Market, markets }
 import ./money { Amount, Money }
-import ./records { Records }
+import ./records { Problem, Records }
 
 // A year that's been paid for. `billed` and `earned` are the royalties on its sales, as they were
 // and as they are now. `paid` and `due` are the same with the minimum applied.
@@ -36,6 +36,11 @@ pub data Statement is Json {
 }
 
 pub fn recalculate(records: Records) -> Statement {
+  // Records that contradict themselves are refused, and sound ones only if a total is too large.
+  claim (fails Problem) == not records.is_sound()
+  claim if records.is_sound() { succeeds or fails money.TooLarge }
+  claim never panics
+
   // Each sale has one line, with the price that the patents and their changes give it.
   claim if succeeds {
     result.lines == records.sales.map(
@@ -95,8 +100,7 @@ pub fn recalculate(records: Records) -> Statement {
     any sale in records.sales { sale.sold_on.year == first.year }
   }
 
-  // Each year is paid in full, and uses all of the credit that's left or all that its minimum
-  // allows.
+  // Each year is paid in full, using all of the credit that's left or all that its minimum allows.
   claim if succeeds {
     every at, payment in result.schedule.payments {
       payment.bill.minimum == records.license.minimum_in(payment.bill.year)
