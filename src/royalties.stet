@@ -4,7 +4,7 @@ import time { Year }
 import ./credit { Bill, Schedule, schedule }
 import ./license { License }
 import ./line { Line, line_for }
-import ./market { Market, markets }
+import ./market { Market, are_markets_of, markets }
 import ./money { Amount, Money }
 import ./records { Problem, Records }
 
@@ -46,6 +46,10 @@ pub fn recalculate(records: Records) -> Statement {
     result.lines == records.sales.map(
       sale => line_for(sale, records.license, records.patents, records.patents_now())
     )
+  }
+
+  claim if succeeds {
+    are_markets_of(result.markets, result.lines, records.paid_through)
   }
 
   // The difference is what was paid less what's due, over the years that have been paid for.
