@@ -1,10 +1,10 @@
 // What more losses can do to any records, whatever grants and losses they have already.
 import ./charge { a_lower_rate_never_costs_more, deductible }
 import ./license { License }
-import ./line { line_for }
+import ./line { Line }
 import ./patent { Event, Patent, Terms, is_within_months }
 import ./records { Records }
-import ./royalties { recalculate }
+import ./royalties { billed_in, earned_in, recalculate }
 import ./sale { Sale }
 
 // `more` is `records` with one loss or several entered anywhere among its changes.
@@ -38,6 +38,45 @@ pub proof fn more_losses_never_raise_a_royalty(records: Records, more: Records) 
       )
     }
   }
+}
+
+// Nor do they raise what's due for a year, or shrink what the manufacturer gets back.
+pub proof fn more_losses_never_cost_the_manufacturer(records: Records, more: Records) {
+  require has_more_losses(more, records)
+
+  claim if recalculate(records) returns statement and recalculate(more) returns revised {
+    revised.years.size == statement.years.size
+      and (every at, year in statement.years { revised.years[at].due <= year.due })
+      and revised.overpaid >= statement.overpaid
+  }
+
+  more_losses_never_raise_a_royalty(records, more)
+  if recalculate(records) returns statement and recalculate(more) returns revised {
+    prove revised.lines.size == statement.lines.size
+    prove every at, line in statement.lines {
+      revised.lines[at].sale == line.sale and revised.lines[at].before == line.before
+    }
+
+    prove every at, line in statement.lines { line.sale == records.sales[at] }
+    prove revised.years.size == statement.years.size
+    prove every at, year in statement.years {
+      revised.years[at].paid == year.paid and revised.years[at].due <= year.due
+    } by {
+      lower_royalties_add_up_to_less(year.year, statement.lines, revised.lines)
+    }
+  }
+}
+
+proof fn lower_royalties_add_up_to_less(year: Int, lines: [Line], lower: [Line]) {
+  require lower.size == lines.size
+  require every at, line in lines {
+    lower[at].sale == line.sale
+      and lower[at].before == line.before
+      and lower[at].after.charge.royalty <= line.after.charge.royalty
+  }
+
+  claim billed_in(year, lower) == billed_in(year, lines)
+  claim earned_in(year, lower) <= earned_in(year, lines)
 }
 
 // The price of a sale stays just as it was, unless one of the new losses bears on it.

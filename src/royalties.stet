@@ -150,7 +150,7 @@ pub fn recalculate(records: Records) -> Statement {
 }
 
 // These read a line's fields, so that a slip in one of its methods can't change the claims too.
-spec fn billed_in(year: Int, lines: [Line]) -> Int {
+pub spec fn billed_in(year: Int, lines: [Line]) -> Int {
   lines.sum(line => if line.sale.sold_on.year == year {
     (line.sale.billed else line.before.charge.royalty).units
   } else {
@@ -158,7 +158,7 @@ spec fn billed_in(year: Int, lines: [Line]) -> Int {
   })
 }
 
-spec fn earned_in(year: Int, lines: [Line]) -> Int {
+pub spec fn earned_in(year: Int, lines: [Line]) -> Int {
   lines.sum(line => if line.sale.sold_on.year == year {
     line.after.charge.royalty.units
   } else {
