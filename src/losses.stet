@@ -1,7 +1,8 @@
-// What more losses can do to any records, whatever grants and losses they have already.
+// What losses can do to a statement. This module has only proofs.
+import time { Date }
 import ./charge { a_lower_rate_never_costs_more, deductible }
 import ./license { License }
-import ./line { Line }
+import ./line { Line, line_for }
 import ./patent { Event, Patent, Terms, is_within_months }
 import ./records { Records }
 import ./royalties { billed_in, earned_in, recalculate }
@@ -16,6 +17,7 @@ pub spec fn has_more_losses(more: Records, records: Records) -> Bool {
     }
 }
 
+// Whatever grants and losses the records have already, more losses never raise a royalty.
 pub proof fn more_losses_never_raise_a_royalty(records: Records, more: Records) {
   require has_more_losses(more, records)
 
@@ -65,18 +67,6 @@ pub proof fn more_losses_never_cost_the_manufacturer(records: Records, more: Rec
       lower_royalties_add_up_to_less(year.year, statement.lines, revised.lines)
     }
   }
-}
-
-proof fn lower_royalties_add_up_to_less(year: Int, lines: [Line], lower: [Line]) {
-  require lower.size == lines.size
-  require every at, line in lines {
-    lower[at].sale == line.sale
-      and lower[at].before == line.before
-      and lower[at].after.charge.royalty <= line.after.charge.royalty
-  }
-
-  claim billed_in(year, lower) == billed_in(year, lines)
-  claim earned_in(year, lower) <= earned_in(year, lines)
 }
 
 // The price of a sale stays just as it was, unless one of the new losses bears on it.
@@ -133,42 +123,50 @@ pub spec fn bears_on(loss: Event, patent: Patent, sale: Sale, terms: Terms) -> B
     and (loss.on <= sale.sold_on or is_reached or is_forfeited)
 }
 
-spec fn is_spared(sale: Sale, terms: Terms, patent: Patent, weaker: Patent) -> Bool {
-  every loss in weaker.history {
-    patent.history.has(loss) or not bears_on(loss, patent, sale, terms)
+// When the changes are all losses, no sale's royalty is higher with them than without.
+pub proof fn losses_never_raise_a_royalty(records: Records, sale: Sale) {
+  require records.license.products.has(sale.product)
+  require every change in records.changes { change.status is not :granted }
+
+  spec line = line_for(sale, records.license, records.patents, records.patents_now())
+  claim line.after.charge.royalty <= line.before.charge.royalty
+
+  weaker_patents_never_cost_more(sale, records.license, records.patents, records.patents_now())
+}
+
+// Nor do they change a sale that came before them all, unless the license reaches back.
+pub proof fn losses_spare_an_earlier_sale(records: Records, now: List<Patent>, sale: Sale) {
+  spec terms = records.license.patent_terms
+
+  require now == records.patents_now()
+  require records.license.products.has(sale.product)
+  require every change in records.changes {
+    change.status is not :granted
+      and sale.sold_on < change.on
+      and terms.reach_of(change.status) is :no
+  }
+
+  require if terms.before_grant is :back_royalties {
+    every patent in records.patents {
+      every change in records.changes {
+        if change.patent == patent.id { is_only_granted_before(patent, change.on) }
+      }
+    }
+  }
+
+  spec line = line_for(sale, records.license, records.patents, now)
+  claim line.after.charge == line.before.charge
+
+  a_spared_sale_costs_the_same(sale, records.license, records.patents, now)
+}
+
+pub spec fn is_only_granted_before(patent: Patent, day: Date) -> Bool {
+  every event in patent.history {
+    if event.status is :granted { event.on < day }
   }
 }
 
-proof fn a_spared_sale_keeps_its_cover(
-  sale: Sale,
-  license: License,
-  patent: Patent,
-  weaker: Patent,
-) {
-  require is_weaker(weaker, patent), is_spared(sale, license.patent_terms, patent, weaker)
-
-  claim sale.is_covered_by(weaker, license) == sale.is_covered_by(patent, license)
-}
-
-proof fn a_spared_sale_costs_the_same(
-  sale: Sale,
-  license: License,
-  patents: [Patent],
-  weaker: [Patent],
-) {
-  require are_weaker(weaker, patents)
-  require every at, patent in patents { is_spared(sale, license.patent_terms, patent, weaker[at]) }
-
-  claim if license.products.get(sale.product) is some(rates) {
-    sale.price(rates, license, weaker) == sale.price(rates, license, patents)
-  }
-
-  prove every at in 0..patents.size {
-    sale.is_covered_by(weaker[at], license) == sale.is_covered_by(patents[at], license)
-  } by {
-    a_spared_sale_keeps_its_cover(sale, license, patents[at], weaker[at])
-  }
-}
+// What follows is only for the proofs above.
 
 // The same patent, with the same history and perhaps some more losses.
 spec fn is_weaker(weaker: Patent, patent: Patent) -> Bool {
@@ -226,5 +224,54 @@ proof fn weaker_patents_never_cost_more(
       rates.patent,
       deductible(sale.paid_to_others, license.deductible_percent),
     )
+  }
+}
+
+proof fn lower_royalties_add_up_to_less(year: Int, lines: [Line], lower: [Line]) {
+  require lower.size == lines.size
+  require every at, line in lines {
+    lower[at].sale == line.sale
+      and lower[at].before == line.before
+      and lower[at].after.charge.royalty <= line.after.charge.royalty
+  }
+
+  claim billed_in(year, lower) == billed_in(year, lines)
+  claim earned_in(year, lower) <= earned_in(year, lines)
+}
+
+spec fn is_spared(sale: Sale, terms: Terms, patent: Patent, weaker: Patent) -> Bool {
+  every loss in weaker.history {
+    patent.history.has(loss) or not bears_on(loss, patent, sale, terms)
+  }
+}
+
+proof fn a_spared_sale_keeps_its_cover(
+  sale: Sale,
+  license: License,
+  patent: Patent,
+  weaker: Patent,
+) {
+  require is_weaker(weaker, patent), is_spared(sale, license.patent_terms, patent, weaker)
+
+  claim sale.is_covered_by(weaker, license) == sale.is_covered_by(patent, license)
+}
+
+proof fn a_spared_sale_costs_the_same(
+  sale: Sale,
+  license: License,
+  patents: [Patent],
+  weaker: [Patent],
+) {
+  require are_weaker(weaker, patents)
+  require every at, patent in patents { is_spared(sale, license.patent_terms, patent, weaker[at]) }
+
+  claim if license.products.get(sale.product) is some(rates) {
+    sale.price(rates, license, weaker) == sale.price(rates, license, patents)
+  }
+
+  prove every at in 0..patents.size {
+    sale.is_covered_by(weaker[at], license) == sale.is_covered_by(patents[at], license)
+  } by {
+    a_spared_sale_keeps_its_cover(sale, license, patents[at], weaker[at])
   }
 }

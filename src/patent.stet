@@ -192,44 +192,3 @@ pub fn Patent.after(self, events: [Event]) -> Patent {
   patent.history.extend(events)
   patent
 }
-
-pub spec fn Patent.is_only_granted_before(self, day: Date) -> Bool {
-  every event in @history {
-    if event.status is :granted { event.on < day }
-  }
-}
-
-pub proof fn losses_spare_earlier_days(
-  patent: Patent,
-  losses: [Event],
-  terms: Terms,
-  product: Str,
-  country: Str,
-  day: Date,
-) {
-  require every loss in losses {
-    loss.status is not :granted and day < loss.on and terms.reach_of(loss.status) is :no
-  }
-
-  require if terms.before_grant is :back_royalties {
-    every loss in losses { patent.is_only_granted_before(loss.on) }
-  }
-
-  claim patent.after(losses).covers(terms, product, country, day)
-    == patent.covers(terms, product, country, day)
-}
-
-pub proof fn losses_never_add_cover(
-  patent: Patent,
-  losses: [Event],
-  terms: Terms,
-  product: Str,
-  country: Str,
-  day: Date,
-) {
-  require every loss in losses { loss.status is not :granted }
-
-  claim if patent.after(losses).covers(terms, product, country, day) {
-    patent.covers(terms, product, country, day)
-  }
-}
