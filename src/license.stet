@@ -27,7 +27,8 @@ pub data License {
   patent_terms: Terms = Terms {},
 }
 
-// A license that's silent counts patents in both countries, and lets no change reach back.
+// A silent license allows no deduction, counts patents in both countries, and doesn't reach back.
+claim License { products: Map() }.deductible_percent == 0
 claim License { products: Map() }.patents_count_where is :made_or_sold
 claim License { products: Map() }.patent_terms == Terms {}
 

@@ -49,6 +49,31 @@ test "a missing file ends the command with 2" with scenarios {
   })
 }
 
+test "an unknown option ends the command with 2" with scenarios {
+  with_tool(() => {
+    run = run_command("probes.json --sale")
+    expect run.exit_code == 2 and run.stdout == ""
+  })
+}
+
+test "a total that's too large ends the command with 1" with scenarios {
+  records =
+    example.replace(`"paid_through"`, `"earlier_credit": 92233720368547758.07, "paid_through"`)
+  with_tool(() => {
+    expect run_command("", input: records) == CommandResult {
+      exit_code: 1,
+      stderr: "royalties: the amounts add up to more than 92233720368547758.07\n",
+    }
+  })
+}
+
+test "the JSON output holds the library's whole statement" with scenarios {
+  with_tool(() => {
+    expect json.decode_strict<Statement>(run_command("probes.json --json").stdout)
+      == recalculate(Records.from_json(example))
+  })
+}
+
 test "a reader that goes away ends the command with 141" with scenarios {
   with_tool(() => {
     process = start_command("probes.json")

@@ -283,3 +283,18 @@ test "the statement agrees with the model" (world: World) {
   expect statement.schedule.payments.map(payment => payment.cash.units) == payments
   expect statement.schedule.unused.units == credit
 }
+
+test "a statement that's settled as README.md says gives no difference next time" (world: World) {
+  records = world.records()
+  settled = Records {
+    ..records,
+    patents: records.patents_now(),
+    changes: [],
+    sales: records.sales.map(sale => Sale { ..sale, billed: none }),
+  }
+
+  statement = recalculate(settled)
+  expect statement.overpaid == 0
+  expect statement.lines.map(line => line.after)
+    == recalculate(records).lines.map(line => line.after)
+}

@@ -12,6 +12,9 @@ pub type Percent = FourPlaces where 0 <= it <= 100
 // 100%, counted in a Percent's smallest units.
 pub const whole = 1_000_000
 
+// The claims about rates and floors are stated in terms of this.
+claim whole == FourPlaces(100).units
+
 pub fn percent_of(amount: Money, percent: Percent, rounding: Round) -> Money {
   Amount.units(amount.units.mul_div(percent.units, whole, rounding) else never)
 }
@@ -27,6 +30,7 @@ TooLarge is Shown {
 pub fn add(a: Money, b: Money) -> Money { a.checked_add(b) else fail TooLarge {} }
 
 pub fn total(amounts: [Money]) -> Money {
+  claim fails == (amounts.sum(amount => amount.units) > Int.max_value())
   claim if succeeds { result.units == amounts.sum(amount => amount.units) }
 
   var sum: Money = 0

@@ -69,6 +69,34 @@ test "a total that's too large is refused" {
   expect recalculate(records_of(sales)) fails money.TooLarge {}
 }
 
+test "the largest credit is allowed, and one more cent is refused" {
+  largest = Amount.units(Int.max_value())
+  var records = records_of([Sale { ..sale_on("2022-06-01", 0), billed: largest - 0.01 }])
+  records.earlier_credit = 0.01
+  expect recalculate(records).schedule.unused == largest
+  records.earlier_credit = 0.02
+  expect recalculate(records) fails money.TooLarge {}
+}
+
+test "a year's royalties may add up to the largest amount, and no more" {
+  largest = Amount.units(Int.max_value())
+  (first, second) = each(("2022-01-01", "2022-12-31"), ("2023-01-01", "2023-12-31"))
+  var records = records_of([sale_on(first, largest - 0.01), sale_on(second, 0.01)])
+  records.license.products["probe"].patent.percent = 100
+  expect recalculate(records).lines.sum(line => line.earned()) == largest
+  records.sales[1].net_sales = 0.02
+  expect recalculate(records) fails money.TooLarge {}
+}
+
+test "sales at both ends of the calendar, in any order, have a year each and all between" {
+  var records = records_of([sale_on("9999-12-31", 1000), sale_on("0000-01-01", 1000)])
+  records.paid_through = each(0, 9999)
+  records.earlier_credit = 5
+  statement = recalculate(records)
+  expect statement.years.size + statement.schedule.payments.size == 10_000
+  expect statement.schedule.unused == if records.paid_through == 0 { 0 } else { 5 }
+}
+
 test "credit is used against later years at their new rates, down to each minimum" {
   forecast = [sale_on("2023-06-01", 2000), sale_on("2025-06-01", 5000)]
   var records = records_of(yearly_sales() + forecast, [change("US-1", "2019-01-01", :lapsed)])
