@@ -8,6 +8,9 @@ SPEC.md is silent on these. Each is followed by what the program does today.
 - **Is a sale "earlier" than a loss, or than the news of it?** Than the loss. A lapse that's noticed
   two years late reprices those two years under any license.
 - **Does a late grant raise the rate on earlier sales?** Only if the license says so.
+- **Does a loss before a late grant forfeit back royalties, with no `reach_back` term?** Yes. The
+  back-royalties clause is read as covering only what's granted, so it's the license that says so.
+  A loss on the day of the grant counts as before it.
 - **Does the annual minimum outlive the patents?** Yes, until the license's own list lowers it.
 - **Which year is "annual"?** The calendar year.
 - **What becomes of credit that later years can't absorb?** It's reported as unused. It's never

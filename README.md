@@ -62,32 +62,57 @@ remove or update any `billed` amounts, or the next statement will count them aga
 
 ## What's proved
 
-These hold for every statement that the library returns.
+These hold for every statement that `recalculate` returns. The proofs begin with the records as
+values and end with the statement, so they don't cover reading or printing.
 
-- Each sale has one royalty. It's at the patent rate if any patent covers the sale, and otherwise at
-  the know-how rate.
-- A patent covers nothing outside its country, products and term, or after its loss. If no loss
-  reaches back, it covers all of those from its grant until they're lost.
+**The rate**
+- Each sale has one royalty. It's at its product's patent rate if any patent covers the sale, and
+  otherwise at the know-how rate. The patent that its line names is one that covers it.
+- A patent is tried where and when the goods were made, where and when they were sold, or both, as
+  the license says. It has its history and just the changes that name it.
+- A patent covers its own country, products and term, from where `before_grant` begins it until a
+  loss of that product, and nothing else. Each kind of loss reaches back by its own term, to the
+  day, and by default not at all.
 - A deduction is never more than the license's share, and never takes the rate below the floor, even
   by a fraction of a cent. It's taken in full where the floor allows.
-- When the changes are all losses, no sale's royalty is higher with them than without.
-- Nor do they change a sale that came before them all, unless the license reaches back for that kind
-  of loss. The exception is an application that's lost or narrowed by the day of its grant, under a
-  license with back royalties, since those are only for what's granted.
-- Each year's amounts add up its sales and apply its minimum, and the difference adds up the years.
-- No scheduled payment is below that year's minimum. Credit is used as early as that allows, and none
-  is lost or used twice.
+
+**Losses.** Take any records, with any grants and losses, and add one loss or several to their
+changes. If both sets of records give a statement:
+- No sale's royalty goes up, nor does any paid year's due, and the difference never moves against
+  the manufacturer.
+- A sale's line stays the same unless a new loss is of its product, in a country where it was made
+  or sold, and either came by the day of the sale or reaches back to it under the license. The one
+  exception is under back royalties, which are only for what's granted: a product that's lost by the
+  day of the grant forfeits them on earlier sales too.
+
+**The difference and the credit**
+- The paid years run from the first sale's. Each adds up its sales, with a sale's `billed` amount in
+  place of its old royalty, and applies its minimum. The difference adds up those years.
+- The totals by product and country add up the same sales, each once.
+- The schedule has each later year through the last sale's, and no payment is below that year's
+  minimum. Each year uses all of the credit that's left, or all that its minimum allows. None is
+  lost or used twice.
+
+**Refusals**
+- `recalculate` fails with a `Problem` exactly when the records contradict themselves in one of the
+  ways that NOTES.md lists, apart from an unknown field, which reading refuses. Otherwise it can
+  only fail with `TooLarge`. It never panics, though it can run out of memory.
+
+## What's checked at run time
+
+The proofs rely on these, which are checked as each value is read or built: the ranges of amounts
+and rates, that a floor isn't above its rate, that know-how costs no more than a patent, that goods
+are made before they're sold, that a patent is filed before it expires, the form of a country code,
+and that no two minimums begin in the same year.
 
 ## What's only tested
 
-- Which patents a change is applied to, which products a loss takes away, and how the two countries
-  and dates of a sale are tried against a patent.
-- Which `reach_back` term goes with each kind of loss, where a reach in months begins, and what an
-  application covers under `"patent_rate"` and `"back_royalties"`.
-- That a sale's `billed` amount stands in for its old royalty.
-- That the schedule runs to the last sale's year, and the totals by product and country.
-- That sound records are accepted and contradictory ones refused, reading JSON, and the report.
+- Reading JSON, including that a term which is left out of the file gets its default.
+- The report, the JSON output and the exit codes.
+- That `TooLarge` is only for a total that really doesn't fit.
+- Which problem a refusal names, which covering patent a line names, and the order of the totals by
+  product and country, with no row for a market that has no paid sales.
+- That a statement which has been settled isn't counted again.
 
-The tests compare the amounts with a separate plain model on generated licenses, and run 200,000
-sales under 200 patents through the built command. The ranges of amounts and rates are checked at
-run time, as they're read.
+The tests also compare the amounts with a separate plain model on generated licenses, and run
+200,000 sales under 200 patents through the built command.
