@@ -1,7 +1,7 @@
 import ./license { Minimum }
-import ./patent { Patent }
+import ./patent { Patent, ReachBack, Status }
 import ./sale { Sale }
-import ./samples { change, patent_in, records_of, sale_on }
+import ./samples { change, event, patent_in, records_of, sale_on }
 
 // Each bears 50 at the patent rate, and 20 at the know-how rate.
 fn yearly_sales() -> List<Sale> {
@@ -39,6 +39,20 @@ test "a late grant leaves too little paid" {
   expect overpaid_by_year(records) == [0, 0, -30]
   records.license.patent_terms.before_grant = :back_royalties
   expect recalculate(records).overpaid == -90
+}
+
+test "a patent that's lost on the day of its grant keeps its back royalties" {
+  loss = change("US-1", "2022-01-01", each(Status.lapsed, :revoked))
+  var records = records_of(yearly_sales(), [loss])
+  records.patents = [patent_in("US", [event("2022-01-01", :granted)])]
+  records.license.patent_terms.before_grant = :back_royalties
+  expect overpaid_by_year(records) == [0, 0, 30]
+  records.license.patent_terms.reach_back = ReachBack {
+    lapse: :months(12),
+    revocation: :months(12),
+  }
+
+  expect overpaid_by_year(records) == [0, 30, 30]
 }
 
 test "the minimum limits what comes back" {
