@@ -113,14 +113,36 @@ pub spec fn bears_on(loss: Event, patent: Patent, sale: Sale, terms: Terms) -> B
     :to_filing => true
   }
 
-  // Back royalties are only for what's granted, so they're forfeited by a loss before the grant.
-  is_forfeited = terms.before_grant is :back_royalties
+  // Back royalties are only for what's granted, so a product that the grant leaves out has none.
+  is_left_out = terms.before_grant is :back_royalties
+    and loss.status is :narrowed_to_exclude(_)
     and any grant in patent.history { grant.status is :granted and loss.on <= grant.on }
 
   patent.products.has(sale.product)
     and loss.is_loss_of(sale.product)
     and (patent.country == sale.made_in or patent.country == sale.sold_in)
-    and (loss.on <= sale.sold_on or is_reached or is_forfeited)
+    and (loss.on <= sale.sold_on or is_reached or is_left_out)
+}
+
+// Where a lapse or a revocation doesn't reach back, no other term lets it touch an earlier sale.
+pub proof fn a_fallen_patent_refunds_no_earlier_sale(records: Records, more: Records, at: Size) {
+  spec reach_back = records.license.patent_terms.reach_back
+
+  require has_more_losses(more, records), at < records.sales.size
+  require every change in more.changes {
+    records.changes.has(change)
+      or (records.sales[at].sold_on < change.on and match change.status {
+        :lapsed => reach_back.lapse is :no
+        :revoked => reach_back.revocation is :no
+        else => false
+      })
+  }
+
+  claim if recalculate(records) returns statement and recalculate(more) returns revised {
+    revised.lines[at] == statement.lines[at]
+  }
+
+  more_losses_spare_other_sales(records, more, at)
 }
 
 // When the changes are all losses, no sale's royalty is higher with them than without.
