@@ -8,9 +8,9 @@ SPEC.md is silent on these. Each is followed by what the program does today.
 - **Is a sale "earlier" than a loss, or than the news of it?** Than the loss. A lapse that's noticed
   two years late reprices those two years under any license.
 - **Does a late grant raise the rate on earlier sales?** Only if the license says so.
-- **Does a loss before a late grant forfeit back royalties, with no `reach_back` term?** Yes. The
-  back-royalties clause is read as covering only what's granted, so it's the license that says so.
-  A loss on the day of the grant counts as before it.
+- **Does a narrowing by the day of a late grant forfeit back royalties, with no `reach_back` term?**
+  Yes, on the products that it excludes, since no granted patent ever covered them. The alternative
+  is to charge them the patent rate from the filing to the narrowing.
 - **Does the annual minimum outlive the patents?** Yes, until the license's own list lowers it.
 - **Which year is "annual"?** The calendar year.
 - **What becomes of credit that later years can't absorb?** It's reported as unused. It's never
@@ -28,6 +28,7 @@ SPEC.md is silent on these. Each is followed by what the program does today.
 
 ## Other rules
 - A status applies from the start of its day, and a patent covers the day that it expires.
+- On the day of a grant, a narrowing comes before it, and a lapse or a revocation after it.
 - Making is judged on the day the goods were made, so stock made before a lapse is still covered.
 - A reach in months starts on the same day of the month, or on the last day of a shorter month.
 - A royalty is rounded for each sale, with half a cent going up. A deduction is rounded down, and

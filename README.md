@@ -82,8 +82,8 @@ changes. If both sets of records give a statement:
   the manufacturer.
 - A sale's line stays the same unless a new loss is of its product, in a country where it was made
   or sold, and either came by the day of the sale or reaches back to it under the license. The one
-  exception is under back royalties, which are only for what's granted: a product that's lost by the
-  day of the grant forfeits them on earlier sales too.
+  exception is under back royalties, which are only for what's granted: a product that a narrowing
+  excludes by the day of the grant bears none. A lapse or a revocation has no exception.
 
 **The difference and the credit**
 - The paid years run from the first sale's. Each adds up its sales, with a sale's `billed` amount in

@@ -105,7 +105,8 @@ fn World.span(self, patent: PatentSketch, product: Product, with_changes: Bool) 
       :narrowing(lost) => if lost == product { @narrowing } else { continue }
     }
 
-    if @before_grant == :back_royalties and day <= patent.granted() { return (0, 0) }
+    is_left_out = kind is :narrowing(_) and day <= patent.granted()
+    if @before_grant == :back_royalties and is_left_out { return (0, 0) }
     end = min(end, match back {
       :no => day
       :days(n) => day - n

@@ -147,7 +147,9 @@ pub spec fn Patent.counts_on(self, day: Date, before_grant: BeforeGrant, product
     :patent_rate => true
     :back_royalties => any grant in @history {
       grant.status is :granted and every loss in @history {
-        if loss.is_loss_of(product) { grant.on < loss.on }
+        if loss.status is :narrowed_to_exclude(excluded) and excluded.has(product) {
+          grant.on < loss.on
+        }
       }
     }
   }
@@ -172,9 +174,13 @@ fn Patent.has_begun(self, terms: Terms, product: Str, day: Date) -> Bool {
   }
 }
 
-// Whether the application had already lost the product when it was granted.
+// Whether the grant left the product out. A lapse or a revocation on that day follows the grant.
 fn Patent.was_dropped(self, product: Str, granted_on: Date) -> Bool {
-  @history.any(event => event.is_loss_of(product) and event.on <= granted_on)
+  @history.any(
+    event => event.status is :narrowed_to_exclude(products)
+      and products.has(product)
+      and event.on <= granted_on
+  )
 }
 
 fn Patent.is_lost(self, terms: Terms, product: Str, day: Date) -> Bool {
