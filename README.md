@@ -6,22 +6,23 @@ deductions and annual minimums, and returns the difference and a schedule for us
 
 ## The command
 
-    stet build
-    tmp/main examples/probes.json           # the difference and the schedule
-    tmp/main examples/probes.json --sales   # each sale too, as in examples/probes.txt
-    tmp/main examples/probes.json --json    # the whole statement, for another program
+    stet build src/royalties/main.stet -o tmp/royalties
+    tmp/royalties examples/probes.json           # the difference and the schedule
+    tmp/royalties examples/probes.json --sales   # each sale too, as in examples/probes.txt
+    tmp/royalties examples/probes.json --json    # the whole statement, for another program
 
 With no file, it reads standard input. It exits with 1 for a mistake in the records, with 2 for a
 wrong option or a file that can't be read, and with 3 if the output couldn't be written.
 
 ## The library
 
-It's all of src/ but main.stet, and it does no input or output.
+It's the modules in this folder, and it does no input or output. To use it in a Stet project, run
+`stet add DIR office/royalties` there, where DIR is this folder and `office` is any name.
 
 ```stet
 import io
-import ./records { Records }
-import ./royalties { recalculate }
+import office/royalties { recalculate }
+import office/royalties/records { Records }
 
 fn main() {
   var records = Records.from_json(io.read("examples/probes.json"))

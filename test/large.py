@@ -3,6 +3,7 @@
 import json
 import os
 import subprocess
+import tempfile
 
 SALES = 200_000
 COUNTRIES = ["US", "DE", "JP", "CN", "GB", "FR", "KR", "IN", "BR", "CA"]
@@ -20,7 +21,7 @@ sales = [
      "sold_in": COUNTRIES[n // 11 % 10], "sold_on": f"{2010 + n % 20}-06-01", "net_sales": 100}
     for n in range(SALES)
 ]
-with open("records.json", "w") as file:
+with tempfile.NamedTemporaryFile("w") as file:
     json.dump({
         "license": {"products": {product: RATES for product in PRODUCTS}},
         "patents": patents,
@@ -28,9 +29,9 @@ with open("records.json", "w") as file:
         "sales": sales,
         "paid_through": 2024,
     }, file)
-
-report = subprocess.run([os.environ["PROGRAM"], "--sales", "records.json"],
-                        check=True, capture_output=True, text=True).stdout
+    file.flush()
+    report = subprocess.run([os.environ["PROGRAM"], "--sales", file.name],
+                            check=True, capture_output=True, text=True).stdout
 
 # A quarter of the sales were overbilled by 3 each, and another quarter will each earn 2.
 assert f"Difference: {SALES // 4 * 3:,}.00 overpaid\n" in report

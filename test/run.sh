@@ -1,7 +1,10 @@
 #!/bin/sh
 # Runs the built program, $PROGRAM, on the example.
 set -eu
-examples=$(dirname "$0")/../examples
+examples=$PWD/examples
+scratch=$(mktemp -d)
+trap 'rm -rf "$scratch"' EXIT
+cd "$scratch"
 
 "$PROGRAM" --sales "$examples/probes.json" > out
 diff "$examples/probes.txt" out

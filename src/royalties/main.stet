@@ -2,10 +2,10 @@
 import cli
 import io
 import json
+import royalties { Statement, recalculate }
 import system
-import ./records { Records }
-import ./report
-import ./royalties { Statement, recalculate }
+import royalties/records { Records }
+import royalties/report
 
 // Recalculates a license's royalties from the records in a JSON file, or on standard input.
 data Options {

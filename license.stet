@@ -1,4 +1,6 @@
 // What the contract says.
+pub module
+
 import time { Year }
 import ./charge { Rate }
 import ./money { Money, Percent }

@@ -1,4 +1,5 @@
 // Exact amounts and percentages. A license uses one currency, with two decimal places.
+pub module
 
 // An amount that may be negative, such as a difference.
 pub type Amount = Decimal(2)
@@ -10,12 +11,12 @@ pub type FourPlaces = Decimal(4)
 pub type Percent = FourPlaces where 0 <= it <= 100
 
 // 100%, counted in a Percent's smallest units.
-pub const whole = 1_000_000
+internal const whole = 1_000_000
 
 // The claims about rates and floors are stated in terms of this.
 claim whole == FourPlaces(100).units
 
-pub fn percent_of(amount: Money, percent: Percent, rounding: Round) -> Money {
+internal fn percent_of(amount: Money, percent: Percent, rounding: Round) -> Money {
   Amount.units(amount.units.mul_div(percent.units, whole, rounding) else never)
 }
 
@@ -27,9 +28,9 @@ TooLarge is Shown {
   }
 }
 
-pub fn add(a: Money, b: Money) -> Money { a.checked_add(b) else fail TooLarge {} }
+internal fn add(a: Money, b: Money) -> Money { a.checked_add(b) else fail TooLarge {} }
 
-pub fn total(amounts: [Money]) -> Money {
+internal fn total(amounts: [Money]) -> Money {
   claim fails == (amounts.sum(amount => amount.units) > Int.max_value())
   claim if succeeds { result.units == amounts.sum(amount => amount.units) }
 

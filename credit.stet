@@ -1,4 +1,6 @@
 // Annual minimums, and the schedule for using a credit.
+pub module
+
 import time { Year }
 import ./money { Money }
 

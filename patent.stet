@@ -1,4 +1,6 @@
 // Which products a patent covers, where and when.
+pub module
+
 import time { Date, month_length }
 
 // Only capitals are allowed, so that "us" can't quietly miss a patent in "US".

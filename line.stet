@@ -1,4 +1,6 @@
 // One sale's line in a statement.
+pub module
+
 import time { Year }
 import ./license { License }
 import ./money { Money }
@@ -12,7 +14,7 @@ pub fn Line.year(self) -> Year { @sale.sold_on.year }
 pub fn Line.billed(self) -> Money { @sale.billed else @before.charge.royalty }
 pub fn Line.earned(self) -> Money { @after.charge.royalty }
 
-pub fn line_for(sale: Sale, license: License, before: [Patent], after: [Patent]) -> Line {
+internal fn line_for(sale: Sale, license: License, before: [Patent], after: [Patent]) -> Line {
   // Both prices are at the rates for the sale's own product.
   claim result.sale == sale
   claim license.products.get(sale.product) is some(own)

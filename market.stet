@@ -1,4 +1,6 @@
 // Adds up sales product by product and country by country.
+pub module
+
 import time { Year }
 import ./line { Line }
 import ./money { Amount, Money }
@@ -48,7 +50,7 @@ pub spec fn are_markets_of(all: [Market], lines: [Line], paid_through: Int) -> B
 }
 
 // Counts only the years that have been paid for. The result is sorted by product and countries.
-pub fn markets(lines: [Line], paid_through: Year) -> List<Market> {
+internal fn markets(lines: [Line], paid_through: Year) -> List<Market> {
   claim if succeeds { are_markets_of(result, lines, paid_through) }
 
   var by_key = Map<MarketKey, Market>()

@@ -1,7 +1,7 @@
 // These tests run the real main on a simulated machine.
 import server/scenarios { CommandResult, run_command, start_command }
 
-const example: Str = embed "../examples/probes.json"
+const example: Str = embed "../../examples/probes.json"
 
 fn with_tool(scene: fn()) {
   scenarios.run(main, autostart: false, files: [("probes.json", example)], scene)
@@ -82,7 +82,7 @@ test "a reader that goes away ends the command with 141" with scenarios {
   })
 }
 
-const example_report: Str = embed "../examples/probes.txt"
+const example_report: Str = embed "../../examples/probes.txt"
 
 test "the report lists each sale only when it's asked to" with scenarios {
   (_, some(summary)) = example_report.cut_text("\n\n") else panic("the sales come first")

@@ -1,4 +1,6 @@
 // Recalculates a license's royalties after its patents change. This is the library's entry point.
+pub module
+
 import json { Json }
 import time { Year }
 import ./credit { Bill, Schedule, schedule }
@@ -35,7 +37,7 @@ pub data Statement is Json {
   schedule: Schedule,
 }
 
-pub fn recalculate(records: Records) -> Statement {
+pub fn recalculate(records: Records) -> Statement fails Problem | money.TooLarge {
   // Records that contradict themselves are refused, and sound ones only if a total is too large.
   claim (fails Problem) == not records.is_sound()
   claim if records.is_sound() { succeeds or fails money.TooLarge }

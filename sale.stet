@@ -1,4 +1,6 @@
 // Picks the rate for a sale, and prices it.
+pub module
+
 import time { Date }
 import ./charge { Charge, charge, deductible }
 import ./license { License, Rates }

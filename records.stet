@@ -1,4 +1,6 @@
 // What the technology transfer office enters, and the check that it hangs together.
+pub module
+
 import json { Json }
 import time { Date, Year }
 import ./license { License }
@@ -58,7 +60,9 @@ Problem is Shown {
 }
 
 // Unknown names are refused, since a misspelled term would otherwise quietly take its default.
-pub fn Records.from_json(source: [u8]) -> Records { json.decode_strict<Records>(source) }
+pub fn Records.from_json(source: [u8]) -> Records fails json.Error {
+  json.decode_strict<Records>(source)
+}
 
 pub fn Records.changes_to(self, patent: Patent) -> List<Event> {
   own = @changes.filter(change => change.patent == patent.id)
@@ -124,7 +128,7 @@ spec fn is_sound_patent(patent: Patent, events: [Event], license: License) -> Bo
     }
 }
 
-pub fn Records.check(self) {
+pub fn Records.check(self) fails Problem {
   // Sound records are always accepted, and no others are.
   claim succeeds == @is_sound()
 

@@ -1,4 +1,6 @@
 // The royalty on one sale at a known rate, after deducting royalties paid to others.
+pub module
+
 import ./money { Money, Percent, percent_of, whole }
 
 // A royalty rate, and the lowest that deductions may bring it.

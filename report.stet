@@ -1,4 +1,6 @@
 // Lays out a statement for people to read.
+pub module
+
 import unicode { Align }
 import ./credit { Schedule }
 import ./money { Amount }
