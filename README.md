@@ -97,7 +97,8 @@ changes. If both sets of records give a statement:
 **Refusals**
 - `recalculate` fails with a `Problem` exactly when the records contradict themselves in one of the
   ways that NOTES.md lists, apart from an unknown field, which reading refuses. Otherwise it can
-  only fail with `TooLarge`. It never panics, though it can run out of memory.
+  only fail with `TooLarge`, and not while all of the net sales, `billed` amounts, minimums and
+  earlier credit add up to nine trillion or less. It never panics, though it can run out of memory.
 
 ## What's checked at run time
 
@@ -110,7 +111,7 @@ and that no two minimums begin in the same year.
 
 - Reading JSON, including that a term which is left out of the file gets its default.
 - The report, the JSON output and the exit codes.
-- That `TooLarge` is only for a total that really doesn't fit.
+- That above nine trillion, `TooLarge` is only for a total that really doesn't fit.
 - Which problem a refusal names, which covering patent a line names, and the order of the totals by
   product and country, with no row for a market that has no paid sales.
 - That a statement which has been settled isn't counted again.

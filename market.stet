@@ -2,7 +2,7 @@
 pub module
 
 import time { Year }
-import ./line { Line }
+import ./line { Line, are_too_large }
 import ./money { Amount, Money }
 import ./patent { Country }
 import ./sale { Sale }
@@ -51,6 +51,7 @@ pub spec fn are_markets_of(all: [Market], lines: [Line], paid_through: Int) -> B
 
 // Counts only the years that have been paid for. The result is sorted by product and countries.
 internal fn markets(lines: [Line], paid_through: Year) -> List<Market> {
+  claim if fails { are_too_large(lines) }
   claim if succeeds { are_markets_of(result, lines, paid_through) }
 
   var by_key = Map<MarketKey, Market>()

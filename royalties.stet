@@ -5,10 +5,11 @@ import json { Json }
 import time { Year }
 import ./credit { Bill, Schedule, schedule }
 import ./license { License }
-import ./line { Line, line_for }
+import ./line { Line, are_too_large, line_for }
 import ./market { Market, are_markets_of, markets }
 import ./money { Amount, Money }
 import ./records { Problem, Records }
+import ./sale { Sale }
 
 // A year that's been paid for. `billed` and `earned` are the royalties on its sales, as they were
 // and as they are now. `paid` and `due` are the same with the minimum applied.
@@ -41,6 +42,7 @@ pub fn recalculate(records: Records) -> Statement fails Problem | money.TooLarge
   // Records that contradict themselves are refused, and sound ones only if a total is too large.
   claim (fails Problem) == not records.is_sound()
   claim if records.is_sound() { succeeds or fails money.TooLarge }
+  claim if records.is_sound() and cents_entered(records) <= always_fits { succeeds }
   claim never panics
 
   // Each sale has one line, with the price that the patents and their changes give it.
@@ -132,8 +134,11 @@ pub fn recalculate(records: Records) -> Statement fails Problem | money.TooLarge
   records.check()
   patents_now = records.patents_now()
   lines = records.sales.map(sale => line_for(sale, records.license, records.patents, patents_now))
+  proof royalties_are_within_sales(records.sales, lines)
   totals = totals_by_year(lines)
   years = paid_years(totals, records.license, records.paid_through)
+  prove every year in years { is_right(year, lines, records.license) }
+  proof years_fit(records, lines, years)
   overpaid = money.total(years.map(year => year.paid)) - money.total(years.map(year => year.due))
   balance = overpaid.checked_add(records.earlier_credit) else fail money.TooLarge {}
   credit = max(balance, 0)
@@ -149,6 +154,19 @@ pub fn recalculate(records: Records) -> Statement fails Problem | money.TooLarge
     arrears: max(-balance, 0),
     schedule: schedule(credit, bills),
   }
+}
+
+// Nine trillion, in cents. A total can hold that for each of the calendar's 10,000 years.
+const always_fits = 900_000_000_000_000
+
+spec fn cents_entered(records: Records) -> Int {
+  cents_in(records.sales)
+    + records.license.minimums.sum(step => step.amount.units)
+    + records.earlier_credit.units
+}
+
+spec fn cents_in(sales: [Sale]) -> Int {
+  sales.sum(sale => sale.net_sales.units + (sale.billed else 0).units)
 }
 
 // These read a line's fields, so that a slip in one of its methods can't change the claims too.
@@ -179,6 +197,7 @@ spec fn is_right(year: PaidYear, lines: [Line], license: License) -> Bool {
 data Totals { billed: Money = 0, earned: Money = 0 }
 
 fn totals_by_year(lines: [Line]) -> Map<Year, Totals> {
+  claim if fails { are_too_large(lines) }
   claim if succeeds {
     every year: Year {
       (result.get(year) else Totals {}).billed.units == billed_in(year, lines)
@@ -197,7 +216,10 @@ fn totals_by_year(lines: [Line]) -> Map<Year, Totals> {
   }
 
   var totals = Map<Year, Totals>()
-  for line in lines {
+  for at, line in lines {
+    prove billed_in(line.year(), lines[..at + 1]) <= billed_in(line.year(), lines)
+    prove earned_in(line.year(), lines[..at + 1]) <= earned_in(line.year(), lines)
+    proof a_year_is_part_of_the_total(line.year(), lines)
     edit sums = totals.get_or_insert(line.year(), Totals {})
     sums.billed = money.add(sums.billed, line.billed())
     sums.earned = money.add(sums.earned, line.earned())
@@ -244,4 +266,47 @@ fn coming_bills(totals: Map<Year, Totals>, license: License, paid_through: Year)
   }
 
   bills
+}
+
+// What follows is only for the proof that ordinary amounts always fit.
+
+proof fn a_year_is_part_of_the_total(year: Int, lines: [Line]) {
+  claim billed_in(year, lines) <= lines.sum(line => line.billed().units)
+  claim earned_in(year, lines) <= lines.sum(line => line.earned().units)
+}
+
+proof fn royalties_are_within_sales(sales: [Sale], lines: [Line]) {
+  require lines.size == sales.size
+  require every at, line in lines {
+    line.sale == sales[at]
+      and line.before.charge.royalty <= line.sale.net_sales
+      and line.earned() <= line.sale.net_sales
+  }
+
+  claim lines.sum(line => line.billed().units) <= cents_in(sales)
+  claim lines.sum(line => line.earned().units) <= cents_in(sales)
+}
+
+proof fn years_fit(records: Records, lines: [Line], years: [PaidYear]) {
+  require years.size <= 10_000
+  require every year in years { is_right(year, lines, records.license) }
+  require lines.sum(line => line.billed().units) <= cents_in(records.sales)
+  require lines.sum(line => line.earned().units) <= cents_in(records.sales)
+
+  claim if cents_entered(records) <= always_fits {
+    years.sum(year => year.paid.units) <= 10_000 * always_fits
+      and years.sum(year => year.due.units) <= 10_000 * always_fits
+  }
+
+  if cents_entered(records) <= always_fits {
+    prove every year in years {
+      year.paid.units <= always_fits and year.due.units <= always_fits
+    } by {
+      a_year_is_part_of_the_total(year.year, lines)
+      prove year.minimum.units <= records.license.minimums.sum(step => step.amount.units)
+    }
+
+    sum_bounds(years, year => year.paid.units, 0, always_fits)
+    sum_bounds(years, year => year.due.units, 0, always_fits)
+  }
 }
