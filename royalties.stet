@@ -299,6 +299,7 @@ proof fn years_fit(records: Records, lines: [Line], years: [PaidYear]) {
   }
 
   if cents_entered(records) <= always_fits {
+    // A year comes to its own royalties or one minimum, and both are within what was entered.
     prove every year in years {
       year.paid.units <= always_fits and year.due.units <= always_fits
     } by {
