@@ -12,7 +12,8 @@ deductions and annual minimums, and returns the difference and a schedule for us
     tmp/royalties examples/probes.json --json    # the whole statement, for another program
 
 With no file, it reads standard input. It exits with 1 for a mistake in the records, with 2 for a
-wrong option or a file that can't be read, and with 3 if the output couldn't be written.
+wrong option or a file that can't be read, with 3 if the output couldn't be written, and with 141 if
+its reader closes the pipe.
 
 ## The library
 
@@ -55,11 +56,17 @@ decimal places. A rate of 2.5 means 2.5%. A country is two capital letters, and 
 | `changes` | What past billing didn't allow for. Each has a `patent`, `on` and a `status`: `"granted"`, `"lapsed"`, `"revoked"` or `{"narrowed_to_exclude": ["probe"]}` | none |
 | `sales` | Each has an `id`, a `product`, `made_in`, `sold_in`, `sold_on` and `net_sales`. It may have `made_on`, `paid_to_others`, and `billed`, the royalty that was really billed | |
 | `paid_through` | The last year that's been paid for. Later sales, real or forecast, make the schedule | |
-| `earlier_credit` | Credit that an earlier recalculation left unused | 0 |
+| `earlier_credit` | Credit from an earlier statement that's still on hand after paying for `paid_through` | 0 |
 
 Start at any year, but enter all of the sales from then on, since a year's sales count toward its
-minimum together. Once a statement is settled, move its changes into the patents' histories, and
-remove or update any `billed` amounts, or the next statement will count them again.
+minimum together.
+
+Once a statement is settled:
+- Move its changes into the patents' histories, and remove or update any `billed` amounts, or the
+  next statement will count them again.
+- Set `earlier_credit` to its "Credit to the manufacturer", or to 0 if it has none. When
+  `paid_through` moves on, take off the credit that was used in those years. Don't enter its "Unused
+  credit", which is only what will be left after the whole schedule.
 
 ## What's proved
 
@@ -114,7 +121,7 @@ and that no two minimums begin in the same year.
 - That above nine trillion, `TooLarge` is only for a total that really doesn't fit.
 - Which problem a refusal names, which covering patent a line names, and the order of the totals by
   product and country, with no row for a market that has no paid sales.
-- That a statement which has been settled isn't counted again.
+- That a statement which has been settled isn't counted again, and that its credit carries over.
 
 The tests also compare the amounts with a separate plain model on generated licenses, and run
 200,000 sales under 200 patents through the built command.

@@ -285,17 +285,33 @@ test "the statement agrees with the model" (world: World) {
   expect statement.schedule.unused.units == credit
 }
 
-test "a statement that's settled as README.md says gives no difference next time" (world: World) {
-  records = world.records()
-  settled = Records {
+// The records for next time, as README.md says to enter them.
+fn settled(records: Records) -> Records {
+  Records {
     ..records,
     patents: records.patents_now(),
     changes: [],
     sales: records.sales.map(sale => Sale { ..sale, billed: none }),
+    earlier_credit: recalculate(records).credit,
   }
+}
 
-  statement = recalculate(settled)
+test "a statement that's settled as README.md says gives no difference next time" (world: World) {
+  records = world.records()
+  statement = recalculate(settled(records))
   expect statement.overpaid == 0
   expect statement.lines.map(line => line.after)
     == recalculate(records).lines.map(line => line.after)
+}
+
+test "credit that's carried over as README.md says keeps to its schedule" (world: World) {
+  schedule = recalculate(world.records()).schedule
+  var records = settled(world.records())
+  expect recalculate(records).schedule == schedule
+  for at, payment in schedule.payments {
+    records.paid_through = payment.bill.year
+    records.earlier_credit -= payment.credit_used
+    later = recalculate(records).schedule
+    expect later.payments == schedule.payments[at + 1..] and later.unused == schedule.unused
+  }
 }
