@@ -11,6 +11,13 @@ SPEC.md is silent on these. Each is followed by what the program does today.
 - **Does a narrowing by the day of a late grant forfeit back royalties, with no `reach_back` term?**
   Yes, on the products that it excludes, since no granted patent ever covered them. The alternative
   is to charge them the patent rate from the filing to the narrowing.
+- **Should a change that's only expected count already?** It does, since the records have no date of
+  their own. A grant dated 2099 makes back royalties owed now. The alternative is an "as of" date,
+  after which a change affects only the schedule.
+- **Can a patent lapse after it has expired?** It's accepted, and reaches back like any lapse, so
+  don't enter an expiry as one. The alternative is to refuse it.
+- **May know-how have a higher floor than the patent rate?** No, so a license of 5% with a floor of
+  2.5%, and 3% for know-how with no deductions, is refused. Allowing it would give up rule 5.
 - **Does the annual minimum outlive the patents?** Yes, until the license's own list lowers it.
 - **Which year is "annual"?** The calendar year.
 - **What becomes of credit that later years can't absorb?** It's reported as unused. It's never
@@ -39,7 +46,7 @@ SPEC.md is silent on these. Each is followed by what the program does today.
 - Overpaid and underpaid years are netted, and arrears are met from any earlier credit first.
 - A year that's still open gives no difference. Its sales are billed at the new rates in the
   schedule, whose payment includes any installments that were already made.
-- The know-how rate and floor can't be above the patent's, or losing a patent could raise a royalty.
+- The know-how rate can't be above the patent's, or losing a patent could raise a royalty.
 - Net sales can't be negative, so returns are taken off the sale that they belong to.
 - Country codes are only compared with each other, so UK isn't GB, and EP isn't DE.
 - A patent can't be restored. Remove the lapse if the restoration left no gap, and otherwise enter
