@@ -117,7 +117,8 @@ and that no two minimums begin in the same year.
 ## What's only tested
 
 - Reading JSON, including that a term which is left out of the file gets its default.
-- The report, the JSON output and the exit codes.
+- The report, the JSON output and the exit codes, and the subtractions in `PaidYear.overpaid` and
+  `Market.overbilled`.
 - That above nine trillion, `TooLarge` is only for a total that really doesn't fit.
 - Which problem a refusal names, which covering patent a line names, and the order of the totals by
   product and country, with no row for a market that has no paid sales.
