@@ -1,27 +1,7 @@
 # Notes
 
 ## Open questions
-SPEC.md is silent on these. Each is followed by what the program does today.
-
-- **What is the difference measured from?** From what the sales would have been billed before the
-  later changes, with each year's minimum. A sale can give the royalty that was really billed.
-- **Is a sale "earlier" than a loss, or than the news of it?** Than the loss. A lapse that's noticed
-  two years late reprices those two years under any license.
-- **Does a late grant raise the rate on earlier sales?** Only if the license says so.
-- **Does a narrowing by the day of a late grant forfeit back royalties, with no `reach_back` term?**
-  Yes, on the products that it excludes, since no granted patent ever covered them. The alternative
-  is to charge them the patent rate from the filing to the narrowing.
-- **Should a change that's only expected count already?** It does, since the records have no date of
-  their own. A grant dated 2099 makes back royalties owed now. The alternative is an "as of" date,
-  after which a change affects only the schedule.
-- **Can a patent lapse after it has expired?** It's accepted, and reaches back like any lapse, so
-  don't enter an expiry as one. The alternative is to refuse it.
-- **May know-how have a higher floor than the patent rate?** No, so a license of 5% with a floor of
-  2.5%, and 3% for know-how with no deductions, is refused. Allowing it would give up rule 5.
-- **Does the annual minimum outlive the patents?** Yes, until the license's own list lowers it.
-- **Which year is "annual"?** The calendar year.
-- **What becomes of credit that later years can't absorb?** It's reported as unused. It's never
-  paid out, never expires and earns no interest.
+None.
 
 ## Rules that must always hold
 1. A sale bears one royalty, however many patents cover it.
@@ -30,10 +10,23 @@ SPEC.md is silent on these. Each is followed by what the program does today.
 3. Deductions never push the rate below the contract's floor.
 4. A patent's loss affects earlier sales only if the license says so.
 5. Losing a patent never raises a royalty.
-6. Credits never reduce a payment below the annual minimum.
+6. Credit never takes a year's cash below its minimum. All of `paid_so_far` counts toward that.
 7. No credit is lost, and none is used twice.
+8. Paying by periods never changes what a year costs. Its cash and credit, with what was already
+   paid and less any excess, come to its royalties or its minimum, whichever is more.
+9. If a statement is settled, some of its payments are made and `paid_through` moves on as
+   README.md says, the remaining payments stay the same.
 
 ## Other rules
+
+### Patents and rates
+- A sale is "earlier" if it came before the loss, and not before the news of it. A lapse that's
+  noticed two years late reprices those two years under any license.
+- A late grant raises the rate on earlier sales only if the license says so.
+- A narrowing by the day of a late grant forfeits back royalties on the products that it excludes,
+  even with no `reach_back` term, since no granted patent ever covered them.
+- A change counts as soon as it's entered. A grant dated 2099 makes back royalties owed now.
+- A lapse after the expiry is accepted, and reaches back like any other. Don't enter an expiry as one.
 - A status applies from the start of its day, and a patent covers the day that it expires.
 - On the day of a grant, a narrowing comes before it, and a lapse or a revocation after it.
 - Making is judged on the day the goods were made, so stock made before a lapse is still covered.
@@ -41,16 +34,47 @@ SPEC.md is silent on these. Each is followed by what the program does today.
 - A royalty is rounded for each sale, with half a cent going up. A deduction is rounded down, and
   the floor up.
 - What the floor keeps a sale from deducting isn't carried to another sale or year.
+
+### Years and the difference
+- A year is a calendar year. Its minimum outlives the patents, until the license's list lowers it.
+- The difference is measured from what the sales would have been billed before the later changes,
+  with each year's minimum. A sale can give the royalty that was really billed.
 - Royalties count toward their own year's minimum. Neither a shortfall nor an excess carries over.
 - A year that's been paid for is taken to have been paid in full, with any shortfall.
 - Overpaid and underpaid years are netted, and arrears are met from any earlier credit first.
-- A year that's still open gives no difference. Its sales are billed at the new rates in the
-  schedule, whose payment includes any installments that were already made.
-- The know-how rate can't be above the patent's, or losing a patent could raise a royalty.
+- Credit that later years can't absorb is reported as unused. It's never paid out, never expires
+  and earns no interest.
+
+### Periods and the schedule
+- Periods follow the calendar, and a sale belongs to the period in which it was sold.
+- At a period's end, a year owes the royalties earned in it so far. From the period in which its
+  minimum is due, it owes the minimum if that's more.
+- A `paid_through` of December 31 means the whole year. Any other period's last day leaves a
+  part-paid year. If `paid_so_far` is left out, it's what that year would owe so far on what its
+  paid sales were billed.
+- A part-paid year shows what it has paid, what it owes so far, and the gap. Its paid sales are in
+  the totals by product and country, and show as billed. It stays out of the table of years, the
+  difference, the credit and the arrears, since its own remaining payments settle it.
+- The schedule has every period after `paid_through`, even an empty one, to the end of the last
+  sale's year or the part-paid year, whichever is later. Its sales are billed at the new rates.
+- A period's bill is what its year owes so far, less what has been paid for that year by cash or
+  credit, and is never below zero. Under a yearly license, it includes any installments that were
+  already made.
+- Bills are met in cash until the year's payments reach its minimum, then from credit while it
+  lasts, and then in cash again.
+- If the part-paid year ends still overpaid, the excess joins the credit at its last period. It
+  isn't set against the statement's arrears, which are paid apart from the schedule.
+- The report shows the schedule for every half-yearly or quarterly license, and for a yearly one
+  only if there's credit.
+
+### What the records may say
+- Neither the know-how rate nor its floor can be above the patent's, or losing a patent could raise
+  a royalty.
 - Net sales can't be negative, so returns are taken off the sale that they belong to.
 - Country codes are only compared with each other, so UK isn't GB, and EP isn't DE.
 - A patent can't be restored. Remove the lapse if the restoration left no gap, and otherwise enter
   the rest of its term as another patent.
 - Records are refused for an unknown field, a repeated id, a product that the license doesn't list,
   a change to an unknown patent or before its filing, a narrowing of a product that wasn't covered,
-  a second grant or one after a lapse or revocation, or a billed royalty in an unpaid year.
+  a second grant or one after a lapse or revocation, a `paid_through` that ends none of the license's
+  periods, a billed royalty on a sale after `paid_through`, or `paid_so_far` with no part-paid year.
