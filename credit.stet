@@ -1,56 +1,92 @@
-// Annual minimums, and the schedule for using a credit.
+// What each period is billed, with the annual minimum, and the schedule for using a credit.
 pub module
 
-import time { Year }
+import time { Date, Month, Year }
 import ./money { Money }
+import ./period { MinimumDue, last_day_of }
 
-// A year's royalties on its sales, and its annual minimum.
-pub data Bill { year: Year, earned: Money, minimum: Money }
+// One period of a year. With the defaults, it's the whole year.
+pub data Bill {
+  year: Year,
+  earned: Money,   // The royalties on the period's own sales.
+  minimum: Money,  // The whole year's.
+  minimum_due: MinimumDue = :last_payment,
+  last_month: Month = 12,
+
+  // What the year's earlier periods earned, and what was paid for them by cash or credit.
+  earned_before: Money = 0,
+  paid_before: Money = 0,
+} where earned_before.checked_add(earned) is not none, "the year's royalties are too large"
+
+pub fn Bill.ends_on(self) -> Date { last_day_of(@year, @last_month) }
 
 // Royalties count toward the minimum, and aren't paid on top of it.
-pub fn Bill.due(self) -> Money {
-  claim result >= @earned and result >= @minimum
-  claim result == @earned or result == @minimum
+pub fn Bill.owed_so_far(self) -> Money {
+  spec royalties = @earned_before + @earned
+  claim if @last_month < 12 and @minimum_due is :last_payment {
+    result == royalties
+  } else {
+    result >= royalties and result >= @minimum and (result == royalties or result == @minimum)
+  }
 
-  max(@earned, @minimum)
+  is_minimum_due = @last_month == 12 or @minimum_due is :first_payment
+  max(@earned_before + @earned, if is_minimum_due { @minimum } else { 0 })
+}
+
+// The amount of the bill.
+pub fn Bill.due(self) -> Money { max(@owed_so_far() - @paid_before, 0) }
+
+// What has been paid for the year once this bill is met.
+pub fn Bill.paid_so_far(self) -> Money { @paid_before + @due() }
+
+// What the year is still overpaid by as it ends, which joins the credit.
+pub fn Bill.excess(self) -> Money {
+  if @last_month == 12 { @paid_so_far() - @owed_so_far() } else { 0 }
 }
 
 pub data Payment { bill: Bill, credit_used: Money, cash: Money, credit_left: Money }
 
 pub data Schedule { payments: List<Payment>, unused: Money }
 
+// A bill is met exactly: in cash until its year's payments reach the minimum, then from the credit
+// on hand while it lasts, and then in cash again.
+pub spec fn Payment.is_met_from(self, credit: Money) -> Bool {
+  short_of_minimum = max(@bill.minimum.units - @bill.paid_before.units, 0)
+  @cash.units + @credit_used.units == @bill.due().units
+    and @credit_used <= credit
+    and (@credit_used == 0 or @cash.units >= short_of_minimum)
+    and (@credit_used == credit or @cash.units <= short_of_minimum)
+    and @credit_left.units == credit.units - @credit_used.units + @bill.excess().units
+}
+
 // Uses the credit as early as the minimums allow. The bills are in the order that they fall due.
-pub fn schedule(credit: Money, bills: [Bill]) -> Schedule {
-  claim result.payments.map(payment => payment.bill) == bills
-
-  // Credits never reduce a payment below the annual minimum.
-  claim every payment in result.payments { payment.cash >= payment.bill.minimum }
-
-  // Every bill is met exactly, and no credit is lost or used twice.
-  claim every payment in result.payments {
-    payment.cash + payment.credit_used == payment.bill.due()
+pub fn schedule(credit: Money, bills: [Bill]) -> Schedule fails money.TooLarge {
+  spec all_credit = credit.units + bills.sum(bill => bill.excess().units)
+  claim if fails { all_credit > Int.max_value() }
+  claim if succeeds { result.payments.map(payment => payment.bill) == bills }
+  claim if succeeds {
+    every at, payment in result.payments {
+      payment.is_met_from(if at == 0 { credit } else { result.payments[at - 1].credit_left })
+    }
   }
 
-  claim result.payments.sum(payment => payment.credit_used.units) + result.unused.units
-    == credit.units
-
-  // Credit is only held over from a year that's down to its minimum.
-  claim every payment in result.payments {
-    payment.credit_left == 0 or payment.cash == payment.bill.minimum
+  // No credit is lost or used twice.
+  claim if succeeds {
+    result.payments.sum(payment => payment.credit_used.units) + result.unused.units == all_credit
   }
 
-  claim every at, payment in result.payments {
-    payment.credit_left + payment.credit_used
-      == if at == 0 { credit } else { result.payments[at - 1].credit_left }
+  // What ends up unused was on hand after every payment, unless it's a later excess.
+  claim if succeeds {
+    every at, payment in result.payments {
+      payment.credit_left >= result.unused or any later in bills[at + 1..] { later.excess() > 0 }
+    }
   }
-
-  // What ends up unused was on hand in every year.
-  claim every payment in result.payments { payment.credit_left >= result.unused }
 
   var payments = List<Payment>(), left = credit
   for bill in bills {
-    credit_used = min(left, bill.due() - bill.minimum)
-    left -= credit_used
+    above_minimum = max(bill.paid_so_far() - max(bill.paid_before, bill.minimum), 0)
+    credit_used = min(left, above_minimum)
+    left = money.add(left - credit_used, bill.excess())
     payments.push(Payment { bill, credit_used, cash: bill.due() - credit_used, credit_left: left })
   }
 

@@ -1,0 +1,13 @@
+// When a license's royalties fall due. Periods follow the calendar.
+pub module
+
+import time { Date, Month, Year, days_in_month, month_length }
+
+// Which of a year's payments has to bring it up to its minimum.
+pub type MinimumDue = last_payment | first_payment
+
+pub fn last_day_of(year: Year, month: Month) -> Date {
+  claim result.year == year and result.month == month and result.day == month_length(year, month)
+
+  Date { year, month, day: days_in_month(year, month) }
+}
