@@ -52,6 +52,8 @@ decimal places. A rate of 2.5 means 2.5%. A country is two capital letters, and 
 | `license.patents_count_where` | Where a patent has to be in force: `"made"`, `"sold"` or `"made_or_sold"` | either |
 | `license.patent_terms.before_grant` | An application bears the `"know_how_rate"`, the `"patent_rate"`, or `"back_royalties"` to its filing once it's granted | know-how |
 | `license.patent_terms.reach_back` | For each of `lapse`, `narrowing` and `revocation`, which earlier sales it affects: `"no"`, `{"months": 12}` or `"to_filing"` | no |
+| `license.payments` | `"yearly"`, `"half_yearly"` or `"quarterly"`, by the calendar | yearly |
+| `license.minimum_due` | Whether a year's minimum is due at its `"last_payment"` or its `"first_payment"` | last |
 | `patents` | Each has an `id`, a `country`, `products`, `filed_on` and `expires_on`. Its `history` lists the `on` and `status` of what past billing already allowed for, such as its grant | none |
 | `changes` | What past billing didn't allow for. Each has a `patent`, `on` and a `status`: `"granted"`, `"lapsed"`, `"revoked"` or `{"narrowed_to_exclude": ["probe"]}` | none |
 | `sales` | Each has an `id`, a `product`, `made_in`, `sold_in`, `sold_on` and `net_sales`. It may have `made_on`, `paid_to_others`, and `billed`, the royalty that was really billed | |

@@ -5,6 +5,7 @@ import time { Year }
 import ./charge { Rate }
 import ./money { Money, Percent }
 import ./patent { Terms }
+import ./period { Frequency, MinimumDue }
 
 // If know-how could cost more, losing a patent would raise the royalty.
 pub data Rates { patent: Rate, know_how: Rate }
@@ -27,12 +28,18 @@ pub data License {
   minimums: Minimums = [],          // In any order.
   patents_count_where: Territory = :made_or_sold,
   patent_terms: Terms = Terms {},
+  payments: Frequency = :yearly,
+  minimum_due: MinimumDue = :last_payment,
 }
 
 // A silent license allows no deduction, counts patents in both countries, and doesn't reach back.
 claim License { products: Map() }.deductible_percent == 0
 claim License { products: Map() }.patents_count_where is :made_or_sold
 claim License { products: Map() }.patent_terms == Terms {}
+
+// It's paid by the year, with the minimum due at the last payment.
+claim License { products: Map() }.payments is :yearly
+claim License { products: Map() }.minimum_due is :last_payment
 
 pub fn License.minimum_in(self, year: Year) -> Money {
   claim if (every step in @minimums { step.from_year > year }) {

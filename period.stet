@@ -3,6 +3,20 @@ pub module
 
 import time { Date, Month, Year, days_in_month, month_length }
 
+// How often royalties are paid, and how many months a period has.
+pub table Frequency | months: Month {
+  yearly            | 12
+  half_yearly       | 6
+  quarterly         | 3
+}
+
+// The last month of the period that this month is in.
+pub fn Frequency.period_end(self, month: Month) -> Month {
+  claim result % @months == 0 and result - @months < month <= result
+
+  month.round_up(@months)
+}
+
 // Which of a year's payments has to bring it up to its minimum.
 pub type MinimumDue = last_payment | first_payment
 

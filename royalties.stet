@@ -3,6 +3,7 @@ pub module
 
 import json { Json }
 import time { Year }
+import ./billing { coming_bills, is_next, is_right_bill }
 import ./credit { Bill, Schedule, schedule }
 import ./license { License }
 import ./line { Line, are_too_large, line_for }
@@ -83,19 +84,27 @@ pub fn recalculate(records: Records) -> Statement fails Problem | money.TooLarge
           + result.schedule.unused.units
   }
 
-  // Credit goes against each later year's own royalties, and never below the license's minimum.
+  // The schedule has each later period in turn, with its own sales and what its year has paid.
   claim if succeeds {
     every at, payment in result.schedule.payments {
-      payment.bill.year == records.paid_through + 1 + at
-        and payment.bill.earned.units == earned_in(payment.bill.year, result.lines)
-        and payment.cash >= records.license.minimum_in(payment.bill.year)
+      is_right_bill(payment.bill, result.lines, records.license)
+        and if at == 0 {
+          payment.bill.year == records.paid_through + 1
+            and payment.bill.last_month == records.license.payments.months
+            and payment.bill.paid_before == 0
+        } else {
+          is_next(payment.bill, result.schedule.payments[at - 1].bill, records.license.payments)
+        }
     }
   }
 
-  // The schedule runs to the year of the last sale, so no year that could use credit is left out.
+  // It runs to the end of the last sale's year, so no period that could use credit is left out.
   claim if succeeds {
-    every sale in records.sales {
-      sale.sold_on.year <= records.paid_through + result.schedule.payments.size
+    if result.schedule.payments.last() is some(last) {
+      last.bill.last_month == 12
+        and every sale in records.sales { sale.sold_on.year <= last.bill.year }
+    } else {
+      every sale in records.sales { sale.sold_on.year <= records.paid_through }
     }
   }
 
@@ -108,21 +117,20 @@ pub fn recalculate(records: Records) -> Statement fails Problem | money.TooLarge
     any sale in records.sales { sale.sold_on.year == first.year }
   }
 
-  // Each year is paid in full, using all of the credit that's left or all that its minimum allows.
+  // Each bill is paid in full, using all of the credit that's left or all that its minimum allows.
   claim if succeeds {
     every at, payment in result.schedule.payments {
-      payment.bill.minimum == records.license.minimum_in(payment.bill.year)
-        and payment.cash + payment.credit_used == max(payment.bill.earned, payment.bill.minimum)
-        and payment.credit_left + payment.credit_used
-          == (if at == 0 { result.credit } else { result.schedule.payments[at - 1].credit_left })
-        and (payment.credit_left == 0 or payment.cash == payment.bill.minimum)
+      payment.is_met_from(
+        if at == 0 { result.credit } else { result.schedule.payments[at - 1].credit_left }
+      )
     }
   }
 
-  // While credit goes unused, the manufacturer never pays more than the minimum.
+  // While credit goes unused, no cash takes a year's payments above its minimum.
   claim if succeeds and result.schedule.unused > 0 {
     every payment in result.schedule.payments {
-      payment.cash == records.license.minimum_in(payment.bill.year)
+      payment.cash == 0
+        or payment.bill.paid_before + payment.cash <= records.license.minimum_in(payment.bill.year)
     }
   }
 
@@ -142,7 +150,10 @@ pub fn recalculate(records: Records) -> Statement fails Problem | money.TooLarge
   overpaid = money.total(years.map(year => year.paid)) - money.total(years.map(year => year.due))
   balance = overpaid.checked_add(records.earlier_credit) else fail money.TooLarge {}
   credit = max(balance, 0)
-  bills = coming_bills(totals, records.license, records.paid_through)
+
+  // The schedule ends with the last sale's year, since nothing is known about what later ones earn.
+  last_year = totals.keys().max() else records.paid_through
+  bills = coming_bills(lines, records.license, records.paid_through, last_year)
   Statement {
     paid_through: records.paid_through,
     markets: markets(lines, records.paid_through),
@@ -245,27 +256,6 @@ fn paid_years(totals: Map<Year, Totals>, license: License, last: Year) -> List<P
   }
 
   years
-}
-
-// Runs to the year of the last sale, since nothing is known about what later years will earn.
-fn coming_bills(totals: Map<Year, Totals>, license: License, paid_through: Year) -> List<Bill> {
-  claim every at, bill in result {
-    bill.year == paid_through + 1 + at
-      and bill.earned == (totals.get(bill.year) else Totals {}).earned
-      and bill.minimum == license.minimum_in(bill.year)
-  }
-
-  claim every year, _ in totals { year <= paid_through + result.size }
-  claim if result.last() is some(last) { totals.has(last.year) }
-
-  last = totals.keys().max() else return []
-  var bills = List<Bill>()
-  for year in paid_through + 1..last + 1 {
-    earned = (totals.get(year) else Totals {}).earned
-    bills.push(Bill { year, earned, minimum: license.minimum_in(year) })
-  }
-
-  bills
 }
 
 // What follows is only for the proof that ordinary amounts always fit.

@@ -1,7 +1,7 @@
 // Values that the tests of several modules share.
 import time { Date }
 import ./charge { Rate }
-import ./license { License, Rates }
+import ./license { License, Minimum, Rates }
 import ./money { Money }
 import ./patent { Country, Event, Patent, Status }
 import ./records { Change, Records }
@@ -49,5 +49,30 @@ pub fn records_of(take sales: List<Sale>, take changes: List<Change> = []) -> Re
     changes,
     sales,
     paid_through: 2022,
+  }
+}
+
+// A sale of 1,000,000 on the last day of each quarter, which bears 50,000 or 20,000.
+pub fn quarterly_sales(year: Int, net_sales: Money = 1_000_000) -> List<Sale> {
+  ["03-31", "06-30", "09-30", "12-31"].map(day => sale_on("{year}-{day}", net_sales))
+}
+
+// A quarterly license with a minimum of 90,000, and sales in 2026 that are still to be paid for.
+pub fn quarterly_records() -> Records {
+  Records {
+    license: License {
+      ..usual_license(),
+      minimums: [Minimum { from_year: 2025, amount: 90_000 }],
+      payments: :quarterly,
+    },
+    patents: [
+      Patent {
+        ..patent_in("US", [event("2018-01-01", :granted)]),
+        filed_on: date("2015-01-01"),
+        expires_on: date("2035-01-01"),
+      },
+    ],
+    sales: quarterly_sales(2026),
+    paid_through: 2025,
   }
 }
