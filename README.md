@@ -57,7 +57,7 @@ decimal places. A rate of 2.5 means 2.5%. A country is two capital letters, and 
 | `patents` | Each has an `id`, a `country`, `products`, `filed_on` and `expires_on`. Its `history` lists the `on` and `status` of what past billing already allowed for, such as its grant | none |
 | `changes` | What past billing didn't allow for. Each has a `patent`, `on` and a `status`: `"granted"`, `"lapsed"`, `"revoked"` or `{"narrowed_to_exclude": ["probe"]}` | none |
 | `sales` | Each has an `id`, a `product`, `made_in`, `sold_in`, `sold_on` and `net_sales`. It may have `made_on`, `paid_to_others`, and `billed`, the royalty that was really billed | |
-| `paid_through` | The last year that's been paid for. Later sales, real or forecast, make the schedule | |
+| `paid_through` | The last year that's been paid for, such as 2026, or the last day of the last such period, such as `"2026-06-30"`. Later sales, real or forecast, make the schedule | |
 | `earlier_credit` | Credit from an earlier statement that's still on hand after paying for `paid_through` | 0 |
 
 Start at any year, but enter all of the sales from then on, since a year's sales count toward its

@@ -1,12 +1,25 @@
-// Works out the bill for each period that's still to be paid for.
+// Works out where a part-paid year stands, and the bill for each period that's still to be paid
+// for.
 pub module
 
 import time { Month, Year }
 import ./credit { Bill }
 import ./license { License }
 import ./line { Line, are_too_large }
-import ./money { Money }
-import ./period { Frequency }
+import ./money { Amount, Money }
+import ./period { Frequency, PaidThrough }
+import ./records { Records }
+
+// A year that's been paid for only in part. `billed` and `earned` are the royalties on its paid
+// periods' sales, as they were and as they are now.
+pub data PartPaidYear {
+  year: Year,
+  billed: Money,
+  earned: Money,
+  paid_so_far: Money,
+  owed_so_far: Money,
+  overpaid: Amount,  // It's negative if too little has been paid.
+}
 
 // The royalties on a year's sales after one month, and through another.
 pub spec fn earned_between(year: Int, after: Int, through: Int, lines: [Line]) -> Int {
@@ -40,16 +53,44 @@ pub spec fn is_next(bill: Bill, earlier: Bill, payments: Frequency) -> Bool {
   }
 }
 
+internal fn part_paid_year(records: Records, lines: [Line]) -> PartPaidYear? {
+  last_month = Month.of(records.paid_through.months_paid()) else return none
+  year = records.paid_through.last_day().year
+  var billed: Money = 0, earned: Money = 0
+  for line in lines {
+    if line.year() == year and line.sale.sold_on.month <= last_month {
+      billed = money.add(billed, line.billed())
+      earned = money.add(earned, line.earned())
+    }
+  }
+
+  minimum = records.license.minimum_in(year)
+  so_far = Bill { year, earned, minimum, minimum_due: records.license.minimum_due, last_month }
+  paid_so_far = Bill { ..so_far, earned: billed }.owed_so_far()
+  owed_so_far = so_far.owed_so_far()
+  PartPaidYear {
+    year,
+    billed,
+    earned,
+    paid_so_far,
+    owed_so_far,
+    overpaid: paid_so_far - owed_so_far,
+  }
+}
+
 // Has every period after `paid_through`, to the end of `last_year`.
 internal fn coming_bills(
   lines: [Line],
   license: License,
-  paid_through: Year,
+  paid_through: PaidThrough,
+  part_paid: PartPaidYear?,
   last_year: Year,
 ) -> List<Bill> {
   by_period = earned_by_period(lines, license.payments)
   var bills = List<Bill>()
-  var year = paid_through + 1, month = 0, earned_before: Money = 0, paid_before: Money = 0
+  var year = paid_through.open_year(), month = paid_through.months_paid()
+  var earned_before: Money = part_paid?.earned else 0
+  var paid_before: Money = part_paid?.paid_so_far else 0
   while year <= last_year {
     month += license.payments.months
     earned = by_period.get((year, month)) else 0

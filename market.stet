@@ -1,7 +1,7 @@
 // Adds up sales product by product and country by country.
 pub module
 
-import time { Year }
+import time { Date }
 import ./line { Line, are_too_large }
 import ./money { Amount, Money }
 import ./patent { Country }
@@ -23,34 +23,33 @@ type MarketKey = (Str, Str, Str)
 
 spec fn Market.key(self) -> MarketKey { (@product[..], @made_in[..], @sold_in[..]) }
 
-spec fn is_in(sale: Sale, key: MarketKey, paid_through: Int) -> Bool {
-  sale.sold_on.year <= paid_through
-    and (sale.product[..], sale.made_in[..], sale.sold_in[..]) == key
+spec fn is_in(sale: Sale, key: MarketKey, paid_through: Date) -> Bool {
+  sale.sold_on <= paid_through and (sale.product[..], sale.made_in[..], sale.sold_in[..]) == key
 }
 
-spec fn billed_in(key: MarketKey, lines: [Line], paid_through: Int) -> Int {
+spec fn billed_in(key: MarketKey, lines: [Line], paid_through: Date) -> Int {
   lines.sum(line => if is_in(line.sale, key, paid_through) { line.billed().units } else { 0 })
 }
 
-spec fn earned_in(key: MarketKey, lines: [Line], paid_through: Int) -> Int {
+spec fn earned_in(key: MarketKey, lines: [Line], paid_through: Date) -> Int {
   lines.sum(line => if is_in(line.sale, key, paid_through) { line.earned().units } else { 0 })
 }
 
 // Each market is listed once and adds up its own sales, and every paid sale is in one of them.
-pub spec fn are_markets_of(all: [Market], lines: [Line], paid_through: Int) -> Bool {
+pub spec fn are_markets_of(all: [Market], lines: [Line], paid_through: Date) -> Bool {
   (every at, market in all {
     market.billed.units == billed_in(market.key(), lines, paid_through)
       and market.earned.units == earned_in(market.key(), lines, paid_through)
       and every earlier in all[..at] { earlier.key() != market.key() }
   })
     and every line in lines {
-      line.year() > paid_through
+      line.sale.sold_on > paid_through
         or any market in all { is_in(line.sale, market.key(), paid_through) }
     }
 }
 
-// Counts only the years that have been paid for. The result is sorted by product and countries.
-internal fn markets(lines: [Line], paid_through: Year) -> List<Market> {
+// Counts only the sales that have been paid for. The result is sorted by product and countries.
+internal fn markets(lines: [Line], paid_through: Date) -> List<Market> {
   claim if fails { are_too_large(lines) }
   claim if succeeds { are_markets_of(result, lines, paid_through) }
 
@@ -63,11 +62,11 @@ internal fn markets(lines: [Line], paid_through: Year) -> List<Market> {
     }
 
     invariant every done in lines[..at] {
-      done.year() > paid_through
+      done.sale.sold_on > paid_through
         or by_key.has((done.sale.product[..], done.sale.made_in[..], done.sale.sold_in[..]))
     }
 
-    if line.year() > paid_through { continue }
+    if line.sale.sold_on > paid_through { continue }
     sale = line.sale
     edit market = by_key.get_or_insert_by(
       (sale.product[..], sale.made_in[..], sale.sold_in[..]),

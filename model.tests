@@ -217,7 +217,7 @@ fn World.records(self) -> Records {
   var records = Records {
     license: @license(),
     sales: [],
-    paid_through: 2019 + @paid_years,
+    paid_through: :year(2019 + @paid_years),
     earlier_credit: Amount.units(@earlier_credit else 0),
   }
 
@@ -309,7 +309,7 @@ test "credit that's carried over as README.md says keeps to its schedule" (world
   var records = settled(world.records())
   expect recalculate(records).schedule == schedule
   for at, payment in schedule.payments {
-    records.paid_through = payment.bill.year
+    records.paid_through = :year(payment.bill.year)
     records.earlier_credit -= payment.credit_used
     later = recalculate(records).schedule
     expect later.payments == schedule.payments[at + 1..] and later.unused == schedule.unused

@@ -2,10 +2,11 @@
 pub module
 
 import json { Json }
-import time { Date, Year }
+import time { Date }
 import ./license { License }
 import ./money { Money }
 import ./patent { Event, Patent, Status }
+import ./period { PaidThrough }
 import ./sale { Sale }
 
 pub data Records is Json {
@@ -15,10 +16,10 @@ pub data Records is Json {
   patents: List<Patent> = [],
   changes: List<Change> = [],
 
-  // Sales in the years up to `paid_through` have been paid for. Later ones, which may be forecasts,
+  // Sales up to `paid_through` have been paid for. Later ones, which may be forecasts,
   // are what a credit can be used against.
   sales: List<Sale>,
-  paid_through: Year,
+  paid_through: PaidThrough,
   earlier_credit: Money = 0,  // What an earlier recalculation has left unused by then.
 }
 
@@ -29,6 +30,8 @@ pub data Change { patent: Text, on: Date, status: Status }
 pub type Problem =
   | repeated_sale(sale: Text)
   | billed_in_unpaid_year(sale: Text)
+  | billed_in_unpaid_period(sale: Text)
+  | paid_through_ends_no_period(day: Date)
   | repeated_patent(patent: Text)
   | unknown_patent(patent: Text)
   | sale_of_unlicensed_product(sale: Text, product: Text)
@@ -44,6 +47,10 @@ Problem is Shown {
       :repeated_sale(sale) => "sale {sale} is entered twice"
       :billed_in_unpaid_year(sale) =>
         "sale {sale} has a billed royalty, but its year is after paid_through"
+      :billed_in_unpaid_period(sale) =>
+        "sale {sale} has a billed royalty, but its period is after paid_through"
+      :paid_through_ends_no_period(day) =>
+        "paid_through is {day}, which isn't the last day of one of the license's periods"
       :repeated_patent(patent) => "patent {patent} is entered twice"
       :unknown_patent(patent) => "a change names patent {patent}, which isn't entered"
       :sale_of_unlicensed_product(sale, product) =>
@@ -102,9 +109,10 @@ pub spec fn Records.is_sound(self) -> Bool {
     and (every change in @changes {
       any patent in @patents { patent.id == change.patent }
     })
+    and @license.payments.has_period_ending(@paid_through.last_day())
     and every at, sale in @sales {
       @license.products.has(sale.product)
-        and (sale.billed is none or sale.sold_on.year <= @paid_through)
+        and (sale.billed is none or sale.sold_on <= @paid_through.last_day())
         and every earlier in @sales[..at] { earlier.id != sale.id }
     }
 }
@@ -160,6 +168,11 @@ pub fn Records.check(self) fails Problem {
     if not patent_ids.has(change.patent) { fail Problem.unknown_patent(change.patent) }
   }
 
+  last_paid = @paid_through.last_day()
+  if not @license.payments.has_period_ending(last_paid) {
+    fail Problem.paid_through_ends_no_period(last_paid)
+  }
+
   var sale_ids = Set<Str>()
   for sale in @sales {
     if not sale_ids.add(sale.id) { fail Problem.repeated_sale(sale.id) }
@@ -167,8 +180,9 @@ pub fn Records.check(self) fails Problem {
       fail Problem.sale_of_unlicensed_product(sale.id, sale.product)
     }
 
-    if sale.billed is not none and sale.sold_on.year > @paid_through {
-      fail Problem.billed_in_unpaid_year(sale.id)
+    if sale.billed is not none and sale.sold_on > last_paid {
+      if sale.sold_on.year > last_paid.year { fail Problem.billed_in_unpaid_year(sale.id) }
+      fail Problem.billed_in_unpaid_period(sale.id)
     }
   }
 }

@@ -1,4 +1,5 @@
-import ./samples { change, event, patent_in, records_of, sale_on }
+import ./period { Frequency }
+import ./samples { change, date, event, patent_in, quarterly_records, records_of, sale_on }
 
 test "a patent gets its own changes and no others" {
   var records =
@@ -56,16 +57,51 @@ test "only a year that's been paid for can have a billed royalty" {
     .check() fails :billed_in_unpaid_year("2023-01-01")
 }
 
-table Refusal | problem: Problem                        | message: Str {
-  billed      | :billed_in_unpaid_year("S")             | "sale S has a billed royalty, but its year is after paid_through"
-  repeated    | :repeated_patent("P")                   | "patent P is entered twice"
-  unknown     | :unknown_patent("P")                    | "a change names patent P, which isn't entered"
-  sold        | :sale_of_unlicensed_product("S", "x")   | "sale S is of x, which the license doesn't list"
-  covered     | :patent_on_unlicensed_product("P", "x") | "patent P covers x, which the license doesn't list"
-  excluded    | :excludes_uncovered_product("P", "x")   | "patent P is narrowed to exclude x, which it never covered"
-  early       | :changed_before_filing("P")             | "patent P changes status before it's filed"
-  twice       | :granted_twice("P")                     | "patent P is granted twice"
-  late        | :granted_after_loss("P")                | "patent P is granted after it lapsed or was revoked"
+fn check_paid_through(payments: Frequency, day: Str) {
+  var records = quarterly_records()
+  records.license.payments = payments
+  records.paid_through = :day(date(day))
+  records.check()
+}
+
+test "paid_through has to end one of the license's periods" {
+  check_paid_through(:quarterly, each("2026-03-31", "2026-06-30", "2026-09-30", "2026-12-31"))
+  check_paid_through(:half_yearly, each("2026-06-30", "2026-12-31"))
+  check_paid_through(:yearly, "2026-12-31")
+}
+
+test "a day that ends no period is refused" {
+  (payments, day) = each(
+    (Frequency.quarterly, "2026-05-31"),
+    (Frequency.quarterly, "2026-03-30"),
+    (Frequency.half_yearly, "2026-03-31"),
+    (Frequency.yearly, "2026-06-30"),
+    (Frequency.yearly, "2026-12-30"),
+  )
+  expect check_paid_through(payments, day) fails :paid_through_ends_no_period(date(day))
+}
+
+test "in a part-paid year, only a paid period can have a billed royalty" {
+  var records = quarterly_records()
+  records.paid_through = :day(date("2026-06-30"))
+  records.sales = [Sale { ..sale_on("2026-06-30", 1), billed: 1 }]
+  records.check()
+  records.sales = [Sale { ..sale_on("2026-07-01", 1), billed: 1 }]
+  expect records.check() fails :billed_in_unpaid_period("2026-07-01")
+}
+
+table Refusal | problem: Problem                                 | message: Str {
+  billed      | :billed_in_unpaid_year("S")                      | "sale S has a billed royalty, but its year is after paid_through"
+  period      | :billed_in_unpaid_period("S")                    | "sale S has a billed royalty, but its period is after paid_through"
+  day         | :paid_through_ends_no_period(date("2026-05-31")) | "paid_through is 2026-05-31, which isn't the last day of one of the license's periods"
+  repeated    | :repeated_patent("P")                            | "patent P is entered twice"
+  unknown     | :unknown_patent("P")                             | "a change names patent P, which isn't entered"
+  sold        | :sale_of_unlicensed_product("S", "x")            | "sale S is of x, which the license doesn't list"
+  covered     | :patent_on_unlicensed_product("P", "x")          | "patent P covers x, which the license doesn't list"
+  excluded    | :excludes_uncovered_product("P", "x")            | "patent P is narrowed to exclude x, which it never covered"
+  early       | :changed_before_filing("P")                      | "patent P changes status before it's filed"
+  twice       | :granted_twice("P")                              | "patent P is granted twice"
+  late        | :granted_after_loss("P")                         | "patent P is granted after it lapsed or was revoked"
 }
 
 test "a refusal names the record to mend" {

@@ -15,6 +15,7 @@ pub fn summary(statement: Statement) -> Text {
 // Lists every sale, with a patent that covers it now. One that's still to be paid for has no
 // billed royalty.
 pub fn sales(statement: Statement) -> Text {
+  last_paid = statement.paid_through.last_day()
   rows: List<List<Text>> = statement.lines.map(line => [
     line.sale.id,
     "{line.sale.sold_on}",
@@ -23,7 +24,7 @@ pub fn sales(statement: Statement) -> Text {
     shown(line.after.charge.gross),
     shown(line.after.charge.deduction),
     shown(line.earned()),
-    if line.year() <= statement.paid_through { shown(line.billed()) } else { "" },
+    if line.sale.sold_on <= last_paid { shown(line.billed()) } else { "" },
   ])
   section(
     "Sales",

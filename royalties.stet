@@ -3,17 +3,18 @@ pub module
 
 import json { Json }
 import time { Year }
-import ./billing { coming_bills, is_next, is_right_bill }
+import ./billing { PartPaidYear, coming_bills, is_next, is_right_bill, part_paid_year }
 import ./credit { Bill, Schedule, schedule }
 import ./license { License }
 import ./line { Line, are_too_large, line_for }
 import ./market { Market, are_markets_of, markets }
 import ./money { Amount, Money }
+import ./period { PaidThrough }
 import ./records { Problem, Records }
 import ./sale { Sale }
 
-// A year that's been paid for. `billed` and `earned` are the royalties on its sales, as they were
-// and as they are now. `paid` and `due` are the same with the minimum applied.
+// A year that's been paid for in full. `billed` and `earned` are the royalties on its sales, as
+// they were and as they are now. `paid` and `due` are the same with the minimum applied.
 pub data PaidYear {
   year: Year,
   minimum: Money,
@@ -26,7 +27,7 @@ pub data PaidYear {
 pub fn PaidYear.overpaid(self) -> Amount { @paid - @due }
 
 pub data Statement is Json {
-  paid_through: Year,
+  paid_through: PaidThrough,
   lines: List<Line>,
   markets: List<Market>,
   years: List<PaidYear>,
@@ -36,10 +37,15 @@ pub data Statement is Json {
   // The difference and any earlier credit come to one or the other of these.
   credit: Money,
   arrears: Money,
+
+  // A part-paid year is in none of those amounts, since its own remaining payments settle it.
+  part_paid_year: PartPaidYear? = none,
   schedule: Schedule,
 }
 
 pub fn recalculate(records: Records) -> Statement fails Problem | money.TooLarge {
+  spec open_year = records.paid_through.open_year()
+
   // Records that contradict themselves are refused, and sound ones only if a total is too large.
   claim (fails Problem) == not records.is_sound()
   claim if records.is_sound() { succeeds or fails money.TooLarge }
@@ -54,10 +60,11 @@ pub fn recalculate(records: Records) -> Statement fails Problem | money.TooLarge
   }
 
   claim if succeeds {
-    are_markets_of(result.markets, result.lines, records.paid_through)
+    are_markets_of(result.markets, result.lines, records.paid_through.last_day())
   }
 
-  // The difference is what was paid less what's due, over the years that have been paid for.
+  // The difference is what was paid less what's due, over the years that have been paid for in
+  // full.
   claim if succeeds {
     result.overpaid.units
       == result.years.sum(year => year.paid.units) - result.years.sum(year => year.due.units)
@@ -67,11 +74,10 @@ pub fn recalculate(records: Records) -> Statement fails Problem | money.TooLarge
     every year in result.years { is_right(year, result.lines, records.license) }
   }
 
-  // Those years are listed once each, and leave out no sale that's been paid for.
+  // Those years are listed once each, and leave out no sale before the open year.
   claim if succeeds {
-    (every at, year in result.years {
-      year.year == records.paid_through - result.years.size + 1 + at
-    }) and every line in result.lines { line.year() > records.paid_through - result.years.size }
+    (every at, year in result.years { year.year == open_year - result.years.size + at })
+      and every line in result.lines { line.year() >= open_year - result.years.size }
   }
 
   // No credit is lost or used twice, and arrears are first met from any earlier credit.
@@ -79,7 +85,7 @@ pub fn recalculate(records: Records) -> Statement fails Problem | money.TooLarge
     result.credit.units - result.arrears.units
         == records.earlier_credit.units + result.overpaid.units
       and (result.credit == 0 or result.arrears == 0)
-      and result.credit.units
+      and result.credit.units + result.schedule.payments.sum(payment => payment.bill.excess().units)
         == result.schedule.payments.sum(payment => payment.credit_used.units)
           + result.schedule.unused.units
   }
@@ -89,28 +95,32 @@ pub fn recalculate(records: Records) -> Statement fails Problem | money.TooLarge
     every at, payment in result.schedule.payments {
       is_right_bill(payment.bill, result.lines, records.license)
         and if at == 0 {
-          payment.bill.year == records.paid_through + 1
-            and payment.bill.last_month == records.license.payments.months
-            and payment.bill.paid_before == 0
+          payment.bill.year == open_year
+            and payment.bill.last_month
+              == records.paid_through.months_paid() + records.license.payments.months
+            and payment.bill.paid_before == (result.part_paid_year?.paid_so_far else 0)
         } else {
           is_next(payment.bill, result.schedule.payments[at - 1].bill, records.license.payments)
         }
     }
   }
 
-  // It runs to the end of the last sale's year, so no period that could use credit is left out.
+  // It runs to the end of the last sale's year and of any part-paid year, so no period that could
+  // use credit is left out.
   claim if succeeds {
     if result.schedule.payments.last() is some(last) {
       last.bill.last_month == 12
         and every sale in records.sales { sale.sold_on.year <= last.bill.year }
     } else {
-      every sale in records.sales { sale.sold_on.year <= records.paid_through }
+      result.part_paid_year is none
+        and every sale in records.sales { sale.sold_on.year < open_year }
     }
   }
 
   // It bills no year beyond that, and the paid years begin with the first sale's.
   claim if succeeds and result.schedule.payments.last() is some(last) {
-    any sale in records.sales { sale.sold_on.year == last.bill.year }
+    result.part_paid_year?.year == last.bill.year
+      or any sale in records.sales { sale.sold_on.year == last.bill.year }
   }
 
   claim if succeeds and result.years.first() is some(first) {
@@ -144,25 +154,28 @@ pub fn recalculate(records: Records) -> Statement fails Problem | money.TooLarge
   lines = records.sales.map(sale => line_for(sale, records.license, records.patents, patents_now))
   proof royalties_are_within_sales(records.sales, lines)
   totals = totals_by_year(lines)
-  years = paid_years(totals, records.license, records.paid_through)
+  years = paid_years(totals, records.license, records.paid_through.open_year() - 1)
   prove every year in years { is_right(year, lines, records.license) }
   proof years_fit(records, lines, years)
   overpaid = money.total(years.map(year => year.paid)) - money.total(years.map(year => year.due))
   balance = overpaid.checked_add(records.earlier_credit) else fail money.TooLarge {}
   credit = max(balance, 0)
+  part_paid = part_paid_year(records, lines)
 
-  // The schedule ends with the last sale's year, since nothing is known about what later ones earn.
-  last_year = totals.keys().max() else records.paid_through
-  bills = coming_bills(lines, records.license, records.paid_through, last_year)
+  // Nothing is known about what later years will earn.
+  last_paid = records.paid_through.last_day()
+  last_year = max(totals.keys().max() else last_paid.year, last_paid.year)
+  bills = coming_bills(lines, records.license, records.paid_through, part_paid, last_year)
   Statement {
     paid_through: records.paid_through,
-    markets: markets(lines, records.paid_through),
+    markets: markets(lines, last_paid),
     lines,
     years,
     overpaid,
     earlier_credit: records.earlier_credit,
     credit,
     arrears: max(-balance, 0),
+    part_paid_year: part_paid,
     schedule: schedule(credit, bills),
   }
 }
@@ -240,7 +253,9 @@ fn totals_by_year(lines: [Line]) -> Map<Year, Totals> {
 }
 
 // Runs from the year of the first sale. A year with no sales still owes its minimum.
-fn paid_years(totals: Map<Year, Totals>, license: License, last: Year) -> List<PaidYear> {
+fn paid_years(totals: Map<Year, Totals>, license: License, last: Int) -> List<PaidYear> {
+  require -1 <= last <= 9999
+
   claim every at, year in result { year.year == last - result.size + 1 + at }
   claim every year, _ in totals { year > last - result.size }
   claim if result.first() is some(first) { totals.has(first.year) }

@@ -105,17 +105,17 @@ test "a year's royalties may add up to the largest amount, and no more" {
 test "a minimum of nine trillion fits in every year of the calendar" {
   var records = records_of([sale_on("0000-01-01", 0)])
   records.license.minimums = [Minimum { from_year: 0, amount: 9_000_000_000_000 }]
-  records.paid_through = 9999
+  records.paid_through = :year(9999)
   expect recalculate(records).years.sum(year => year.due) == 90_000_000_000_000_000
 }
 
 test "sales at both ends of the calendar, in any order, have a year each and all between" {
   var records = records_of([sale_on("9999-12-31", 1000), sale_on("0000-01-01", 1000)])
-  records.paid_through = each(0, 9999)
+  records.paid_through = :year(each(0, 9999))
   records.earlier_credit = 5
   statement = recalculate(records)
   expect statement.years.size + statement.schedule.payments.size == 10_000
-  expect statement.schedule.unused == if records.paid_through == 0 { 0 } else { 5 }
+  expect statement.schedule.unused == if records.paid_through == :year(0) { 0 } else { 5 }
 }
 
 test "credit is used against later years at their new rates, down to each minimum" {

@@ -48,7 +48,7 @@ pub fn records_of(take sales: List<Sale>, take changes: List<Change> = []) -> Re
     patents: [patent_in("US", [event("2012-01-01", :granted)])],
     changes,
     sales,
-    paid_through: 2022,
+    paid_through: :year(2022),
   }
 }
 
@@ -73,6 +73,16 @@ pub fn quarterly_records() -> Records {
       },
     ],
     sales: quarterly_sales(2026),
-    paid_through: 2025,
+    paid_through: :year(2025),
+  }
+}
+
+// The patent lapsed as 2026 began, and two quarters have been paid at the old rate.
+pub fn lapse_in_mid_year() -> Records {
+  Records {
+    ..quarterly_records(),
+    changes: [change("US-1", "2026-01-01", :lapsed)],
+    sales: quarterly_sales(2026) + quarterly_sales(2027, 1_500_000),
+    paid_through: :day(date("2026-06-30")),
   }
 }
