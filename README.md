@@ -59,6 +59,7 @@ decimal places. A rate of 2.5 means 2.5%. A country is two capital letters, and 
 | `sales` | Each has an `id`, a `product`, `made_in`, `sold_in`, `sold_on` and `net_sales`. It may have `made_on`, `paid_to_others`, and `billed`, the royalty that was really billed | |
 | `paid_through` | The last year that's been paid for, such as 2026, or the last day of the last such period, such as `"2026-06-30"`. Later sales, real or forecast, make the schedule | |
 | `earlier_credit` | Credit from an earlier statement that's still on hand after paying for `paid_through` | 0 |
+| `paid_so_far` | Only if `paid_through` leaves a year part-paid: the total paid for that year, by cash or credit | what its paid periods were billed, with any minimum that was due |
 
 Start at any year, but enter all of the sales from then on, since a year's sales count toward its
 minimum together.

@@ -66,7 +66,7 @@ internal fn part_paid_year(records: Records, lines: [Line]) -> PartPaidYear? {
 
   minimum = records.license.minimum_in(year)
   so_far = Bill { year, earned, minimum, minimum_due: records.license.minimum_due, last_month }
-  paid_so_far = Bill { ..so_far, earned: billed }.owed_so_far()
+  paid_so_far = records.paid_so_far else Bill { ..so_far, earned: billed }.owed_so_far()
   owed_so_far = so_far.owed_so_far()
   PartPaidYear {
     year,

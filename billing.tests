@@ -94,6 +94,16 @@ test "an overpaid year is billed nothing more, and its excess is credit for the 
   expect statement.schedule.unused == 0
 }
 
+test "settled a quarter later, with paid_so_far, it has the same remaining payments" {
+  var records = lapse_in_mid_year()
+  records.changes = []
+  records.patents[0].history.push(event("2026-01-01", :lapsed))
+  records.paid_through = :day(date("2026-09-30"))
+  records.paid_so_far = 100_000
+  expect so_far(records) == (100_000, 60_000, 40_000)
+  expect rows(records) == rows(lapse_in_mid_year())[1..]
+}
+
 test "an underpaid year catches up in its next bill, and not by arrears" {
   var records = quarterly_records()
   records.license.patent_terms.before_grant = :back_royalties
@@ -134,6 +144,14 @@ test "what's been paid so far goes by the billed amounts, and a minimum that was
   expect so_far(records) == (51_000, 40_000, 11_000)
   records.license.minimum_due = :first_payment
   expect so_far(records) == (90_000, 90_000, 0)
+}
+
+test "a paid_so_far of nothing leaves a minimum that was due to the next bill" {
+  var records = lapse_in_mid_year()
+  records.license.minimum_due = :first_payment
+  records.paid_so_far = 0
+  expect so_far(records) == (0, 90_000, -90_000)
+  expect rows(records)[0] == "2026-09-30 20000 90000 0 90000 90000 0 0"
 }
 
 test "a part-paid year is scheduled to its end, even with no sales in it or after it" {

@@ -21,6 +21,10 @@ pub data Records is Json {
   sales: List<Sale>,
   paid_through: PaidThrough,
   earlier_credit: Money = 0,  // What an earlier recalculation has left unused by then.
+
+  // What's been paid for a part-paid year, by cash or credit. If it's none, it's worked out from
+  // what the paid periods' sales were billed.
+  paid_so_far: Money? = none,
 }
 
 // A change in status that past billing didn't allow for.
@@ -32,6 +36,7 @@ pub type Problem =
   | billed_in_unpaid_year(sale: Text)
   | billed_in_unpaid_period(sale: Text)
   | paid_through_ends_no_period(day: Date)
+  | paid_so_far_without_part_paid_year
   | repeated_patent(patent: Text)
   | unknown_patent(patent: Text)
   | sale_of_unlicensed_product(sale: Text, product: Text)
@@ -51,6 +56,8 @@ Problem is Shown {
         "sale {sale} has a billed royalty, but its period is after paid_through"
       :paid_through_ends_no_period(day) =>
         "paid_through is {day}, which isn't the last day of one of the license's periods"
+      :paid_so_far_without_part_paid_year =>
+        "paid_so_far is entered, but paid_through leaves no year part-paid"
       :repeated_patent(patent) => "patent {patent} is entered twice"
       :unknown_patent(patent) => "a change names patent {patent}, which isn't entered"
       :sale_of_unlicensed_product(sale, product) =>
@@ -110,6 +117,7 @@ pub spec fn Records.is_sound(self) -> Bool {
       any patent in @patents { patent.id == change.patent }
     })
     and @license.payments.has_period_ending(@paid_through.last_day())
+    and (@paid_so_far is none or @paid_through.last_day().month < 12)
     and every at, sale in @sales {
       @license.products.has(sale.product)
         and (sale.billed is none or sale.sold_on <= @paid_through.last_day())
@@ -171,6 +179,10 @@ pub fn Records.check(self) fails Problem {
   last_paid = @paid_through.last_day()
   if not @license.payments.has_period_ending(last_paid) {
     fail Problem.paid_through_ends_no_period(last_paid)
+  }
+
+  if @paid_so_far is not none and @paid_through.months_paid() == 0 {
+    fail Problem.paid_so_far_without_part_paid_year
   }
 
   var sale_ids = Set<Str>()

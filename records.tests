@@ -1,4 +1,4 @@
-import ./period { Frequency }
+import ./period { Frequency, PaidThrough }
 import ./samples { change, date, event, patent_in, quarterly_records, records_of, sale_on }
 
 test "a patent gets its own changes and no others" {
@@ -90,10 +90,20 @@ test "in a part-paid year, only a paid period can have a billed royalty" {
   expect records.check() fails :billed_in_unpaid_period("2026-07-01")
 }
 
+test "paid_so_far is refused unless a year is part-paid" {
+  var records = quarterly_records()
+  records.paid_so_far = 0
+  records.paid_through = :day(date("2026-09-30"))
+  records.check()
+  records.paid_through = each(PaidThrough.year(2026), :day(date("2026-12-31")))
+  expect records.check() fails :paid_so_far_without_part_paid_year
+}
+
 table Refusal | problem: Problem                                 | message: Str {
   billed      | :billed_in_unpaid_year("S")                      | "sale S has a billed royalty, but its year is after paid_through"
   period      | :billed_in_unpaid_period("S")                    | "sale S has a billed royalty, but its period is after paid_through"
   day         | :paid_through_ends_no_period(date("2026-05-31")) | "paid_through is 2026-05-31, which isn't the last day of one of the license's periods"
+  so_far      | :paid_so_far_without_part_paid_year              | "paid_so_far is entered, but paid_through leaves no year part-paid"
   repeated    | :repeated_patent("P")                            | "patent P is entered twice"
   unknown     | :unknown_patent("P")                             | "a change names patent P, which isn't entered"
   sold        | :sale_of_unlicensed_product("S", "x")            | "sale S is of x, which the license doesn't list"

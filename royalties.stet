@@ -187,6 +187,7 @@ spec fn cents_entered(records: Records) -> Int {
   cents_in(records.sales)
     + records.license.minimums.sum(step => step.amount.units)
     + records.earlier_credit.units
+    + (records.paid_so_far else 0).units
 }
 
 spec fn cents_in(sales: [Sale]) -> Int {
