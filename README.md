@@ -10,6 +10,7 @@ deductions and annual minimums, and returns the difference and a schedule for us
     tmp/royalties examples/probes.json           # the difference and the schedule
     tmp/royalties examples/probes.json --sales   # each sale too, as in examples/probes.txt
     tmp/royalties examples/probes.json --json    # the whole statement, for another program
+    tmp/royalties examples/quarterly.json        # in mid-year, as in examples/quarterly.txt
 
 With no file, it reads standard input. It exits with 1 for a mistake in the records, with 2 for a
 wrong option or a file that can't be read, with 3 if the output couldn't be written, and with 141 if

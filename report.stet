@@ -1,15 +1,26 @@
 // Lays out a statement for people to read.
 pub module
 
+import time { Date }
 import unicode { Align }
+import ./billing { PartPaidYear }
 import ./credit { Schedule }
 import ./money { Amount }
 import ./royalties { Statement }
 
 pub fn summary(statement: Statement) -> Text {
-  sections: List<Text> = [by_market(statement), by_year(statement), balance(statement)]
-  if statement.credit == 0 { return sections.join("\n") }
-  (sections + [credit_schedule(statement.schedule)]).join("\n")
+  var sections: List<Text> = [by_market(statement), by_year(statement), balance(statement)]
+  if statement.part_paid_year is some(year) {
+    sections.push(part_paid(year, statement.paid_through.last_day()))
+  }
+
+  if statement.payments is not :yearly {
+    sections.push(payments_by_period(statement.schedule))
+  } else if statement.credit > 0 {
+    sections.push(credit_schedule(statement.schedule))
+  }
+
+  sections.join("\n")
 }
 
 // Lists every sale, with a patent that covers it now. One that's still to be paid for has no
@@ -52,6 +63,10 @@ fn by_market(statement: Statement) -> Text {
 }
 
 fn by_year(statement: Statement) -> Text {
+  if statement.years.is_empty() and statement.part_paid_year is some(part) {
+    return "By year: no sales before {part.year}\n"
+  }
+
   rows: List<List<Text>> = statement.years.map(year => [
     "{year.year}",
     shown(year.billed),
@@ -64,16 +79,18 @@ fn by_year(statement: Statement) -> Text {
   section("By year", ["Year"], ["Billed", "Earned", "Minimum", "Paid", "Due", "Overpaid"], rows)
 }
 
-fn balance(statement: Statement) -> Text {
-  difference = if statement.overpaid > 0 {
-    "{shown(statement.overpaid)} overpaid"
-  } else if statement.overpaid < 0 {
-    "{shown(-statement.overpaid)} underpaid"
+fn gap(overpaid: Amount, if_even: Str) -> Text {
+  if overpaid > 0 {
+    "{shown(overpaid)} overpaid"
+  } else if overpaid < 0 {
+    "{shown(-overpaid)} underpaid"
   } else {
-    "none"
+    if_even
   }
+}
 
-  var text = "Difference: {difference}\n"
+fn balance(statement: Statement) -> Text {
+  var text = "Difference: {gap(statement.overpaid, "none")}\n"
   if statement.earlier_credit > 0 {
     text.add("Earlier credit: {shown(statement.earlier_credit)}\n")
   }
@@ -87,6 +104,34 @@ fn balance(statement: Statement) -> Text {
   }
 
   text
+}
+
+fn part_paid(year: PartPaidYear, last_paid: Date) -> Text {
+  section(
+    "Part-paid year",
+    ["Year", "Paid through"],
+    ["Paid so far", "Owed so far"],
+    [["{year.year}", "{last_paid}", shown(year.paid_so_far), shown(year.owed_so_far)]],
+  ) + "\n{year.year} so far: {gap(year.overpaid, "neither overpaid nor underpaid")}\n"
+}
+
+fn payments_by_period(schedule: Schedule) -> Text {
+  rows: List<List<Text>> = schedule.payments.map(payment => [
+    "{payment.bill.ends_on()}",
+    shown(payment.bill.earned),
+    shown(payment.bill.due()),
+    shown(payment.credit_used),
+    shown(payment.cash),
+    shown(payment.bill.paid_so_far()),
+    shown(payment.bill.excess()),
+    shown(payment.credit_left),
+  ])
+  section(
+    "Payments to come",
+    ["Period ends"],
+    ["Earned", "Bill", "Credit used", "To pay", "Paid so far", "Excess", "Credit left"],
+    rows,
+  ) + "\nUnused credit: {shown(schedule.unused)}\n"
 }
 
 fn credit_schedule(schedule: Schedule) -> Text {

@@ -9,7 +9,7 @@ import ./license { License }
 import ./line { Line, are_too_large, line_for }
 import ./market { Market, are_markets_of, markets }
 import ./money { Amount, Money }
-import ./period { PaidThrough }
+import ./period { Frequency, PaidThrough }
 import ./records { Problem, Records }
 import ./sale { Sale }
 
@@ -28,6 +28,7 @@ pub fn PaidYear.overpaid(self) -> Amount { @paid - @due }
 
 pub data Statement is Json {
   paid_through: PaidThrough,
+  payments: Frequency = :yearly,
   lines: List<Line>,
   markets: List<Market>,
   years: List<PaidYear>,
@@ -146,7 +147,9 @@ pub fn recalculate(records: Records) -> Statement fails Problem | money.TooLarge
 
   // The statement repeats these as they were entered.
   claim if succeeds {
-    result.paid_through == records.paid_through and result.earlier_credit == records.earlier_credit
+    result.paid_through == records.paid_through
+      and result.payments == records.license.payments
+      and result.earlier_credit == records.earlier_credit
   }
 
   records.check()
@@ -168,6 +171,7 @@ pub fn recalculate(records: Records) -> Statement fails Problem | money.TooLarge
   bills = coming_bills(lines, records.license, records.paid_through, part_paid, last_year)
   Statement {
     paid_through: records.paid_through,
+    payments: records.license.payments,
     markets: markets(lines, last_paid),
     lines,
     years,

@@ -1,13 +1,15 @@
 #!/bin/sh
-# Runs the built program, $PROGRAM, on the example.
+# Runs the built program, $PROGRAM, on the examples.
 set -eu
 examples=$PWD/examples
 scratch=$(mktemp -d)
 trap 'rm -rf "$scratch"' EXIT
 cd "$scratch"
 
-"$PROGRAM" --sales "$examples/probes.json" > out
-diff "$examples/probes.txt" out
+for example in probes quarterly; do
+  "$PROGRAM" --sales "$examples/$example.json" > out
+  diff "$examples/$example.txt" out
+done
 
 "$PROGRAM" --json "$examples/probes.json" > out
 grep -qF '"credit": 32000.00' out
