@@ -1,6 +1,7 @@
 // What each period is billed, with the annual minimum, and the schedule for using a credit.
 pub module
 
+import json { Json }
 import time { Date, Month, Year }
 import ./money { Money }
 import ./period { MinimumDue, last_day_of }
@@ -45,6 +46,41 @@ pub fn Bill.excess(self) -> Money {
 }
 
 pub data Payment { bill: Bill, credit_used: Money, cash: Money, credit_left: Money }
+
+// JSON has the figures that a bill's methods give, too. They're optional so that a statement from
+// before there were periods can still be read.
+data WrittenPayment {
+  bill: Bill,
+  ends_on: Date?,
+  due: Money?,
+  credit_used: Money,
+  cash: Money,
+  paid_so_far: Money?,
+  excess: Money?,
+  credit_left: Money,
+}
+
+pub WrittenPayment is Json
+
+pub Payment is StandIn {
+  fn stand_in(self) -> WrittenPayment {
+    WrittenPayment {
+      bill: @bill,
+      ends_on: @bill.ends_on(),
+      due: @bill.due(),
+      credit_used: @credit_used,
+      cash: @cash,
+      paid_so_far: @bill.paid_so_far(),
+      excess: @bill.excess(),
+      credit_left: @credit_left,
+    }
+  }
+
+  fn from_stand_in(take written: WrittenPayment) -> Payment? {
+    WrittenPayment { bill, credit_used, cash, credit_left, .. } = written
+    Payment { bill, credit_used, cash, credit_left }
+  }
+}
 
 pub data Schedule { payments: List<Payment>, unused: Money }
 

@@ -116,3 +116,63 @@ test "a term that's left out of the file doesn't let a loss reach back" with sce
     expect statement.lines[0].earned() == 50 and statement.overpaid == 0
   })
 }
+
+const quarterly: Str = embed "../../examples/quarterly.json"
+
+// The named members of a JSON object, as they were written.
+fn members(object: json.Node, names: Str) -> Text {
+  names.words().map(name => object.at(name).json()).join(" ")
+}
+
+test "the JSON output has the part-paid year and each period's figures" with scenarios {
+  with_tool(() => {
+    output = run_command("--json", input: quarterly).stdout
+    expect json.decode_strict<Statement>(output) == recalculate(Records.from_json(quarterly))
+    statement = json.parse(output)
+    expect members(statement.root(), "paid_through payments") == `"2026-06-30" "quarterly"`
+    expect members(statement.at("part_paid_year"), "year paid_so_far owed_so_far overpaid")
+      == "2026 100000.00 40000.00 60000.00"
+    rows = statement.at("schedule").at("payments")
+    names = "ends_on due credit_used cash paid_so_far excess credit_left"
+    expect members(rows.item(1), names) == `"2026-12-31" 0.00 0.00 0.00 100000.00 10000.00 10000.00`
+    expect members(rows.item(5), names)
+      == `"2027-12-31" 30000.00 10000.00 20000.00 120000.00 0.00 0.00`
+    expect members(rows.item(5).at("bill"), "year earned minimum") == "2027 30000.00 90000.00"
+  })
+}
+
+test "a year in paid_through is still a number in the JSON output" with scenarios {
+  with_tool(() => {
+    expect json.parse(run_command("probes.json --json").stdout).at("paid_through").int() == 2026
+  })
+}
+
+test "a statement from before there were periods is read as a yearly one" {
+  statement = json.decode_strict<Statement>("""
+    \{"paid_through": 2026, "lines": [], "markets": [], "years": [], "overpaid": 0.00,
+     "earlier_credit": 5.00, "credit": 5.00, "arrears": 0.00, "schedule": \{"payments": [
+       \{"bill": \{"year": 2027, "earned": 50.00, "minimum": 60.00},
+        "credit_used": 0.00, "cash": 60.00, "credit_left": 5.00}], "unused": 5.00}}
+    """)
+  bill = statement.schedule.payments[0].bill
+  expect statement.payments == :yearly and statement.part_paid_year is none
+  expect "{bill.ends_on()}" == "2027-12-31" and bill.due() == 60 and bill.paid_so_far() == 60
+}
+
+table PeriodMistake | right: Str               | wrong: Str                         | message: Str {
+  mid_quarter       | `through": "2026-06-30"` | `through": "2026-05-31"`           | "isn't the last day"
+  no_such_day       | `through": "2026-06-30"` | `through": "2026-06-31"`           | "must be a date"
+  yearly            | "quarterly"              | "yearly"                           | "isn't the last day"
+  monthly           | "quarterly"              | "monthly"                          | "half_yearly"
+  whole_year        | `through": "2026-06-30"` | `through": 2026, "paid_so_far": 1` | "no year part-paid"
+  billed_early      | `"2026-09-30"`           | `"2026-07-01", "billed": 1`        | "sale 26-Q3 has a billed royalty"
+}
+
+test "a mistake about periods is named, and nothing is printed" with scenarios {
+  mistake = each(PeriodMistake.all)
+  with_tool(() => {
+    run = run_command("", input: quarterly.replace(mistake.right, mistake.wrong))
+    expect run.exit_code == 1 and run.stdout == ""
+    expect run.stderr.contains(mistake.message)
+  })
+}
