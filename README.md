@@ -65,12 +65,24 @@ decimal places. A rate of 2.5 means 2.5%. A country is two capital letters, and 
 Start at any year, but enter all of the sales from then on, since a year's sales count toward its
 minimum together.
 
-Once a statement is settled:
-- Move its changes into the patents' histories, and remove or update any `billed` amounts, or the
-  next statement will count them again.
-- Set `earlier_credit` to its "Credit to the manufacturer", or to 0 if it has none. When
-  `paid_through` moves on, take off the credit that was used in those years. Don't enter its "Unused
-  credit", which is only what will be left after the whole schedule.
+## After a payment
+
+First settle the statement, even if nothing more has been paid yet:
+1. Move its changes into the patents' histories, and remove any `billed` amounts or update them to
+   what was earned, or the next statement will count them again.
+2. Set `earlier_credit` to its "Credit to the manufacturer", or to 0 if it has none. Don't enter its
+   "Unused credit", which is only what will be left after the whole schedule. Collect anything "Owed
+   to the university" separately, since no later statement shows it.
+3. If it has a part-paid year, set `paid_so_far` to that year's "Paid so far".
+
+Then, after any of its schedule's payments, even one of 0.00, go by the last row that's been paid:
+1. Set `paid_through` to the day that its period ends, or to its year if that's December 31.
+2. Set `earlier_credit` to its "Credit left", which includes any excess. If the report shows no
+   schedule, that's 0.
+3. Set `paid_so_far` to its "Paid so far". If the row ends its year, remove `paid_so_far` instead.
+
+The remaining payments then stay the same. If a period's real sales differ from their forecast,
+enter them and recalculate before it's paid.
 
 ## What's proved
 

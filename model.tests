@@ -3,23 +3,29 @@
 // the library.
 import time { Date }
 import ./charge { Rate }
+import ./credit { Payment }
 import ./license { License, Minimum, Rates, Territory }
 import ./money { Amount, FourPlaces }
 import ./patent { BeforeGrant, Event, Patent, Reach, ReachBack, Status, Terms }
+import ./period { Frequency, MinimumDue }
 import ./records { Change, Records }
 import ./royalties { recalculate }
 import ./sale { Sale }
+import ./samples { date }
 
 type Place = us | de
 type Product = probe | sensor
 
-// There are three days in each year from 2020 to 2024, four months apart.
+// There are three days in each year from 2020 to 2024, four months apart from the world's first
+// month.
 type Day = Int where 0 <= it < 15
 type Gap = Int where 0 <= it < 6
 type Cents = Int where 0 <= it <= 100_000
 type FewCents = Int where 0 <= it <= 3000
 type WholePercent = Int where 0 <= it <= 100
 type PaidYears = Int where 0 <= it <= 5
+type FirstMonth = Int where 1 <= it <= 4
+type PaidPeriods = Int where 0 <= it < 4
 
 type LossKind = lapse | revocation | narrowing(Product)
 data Loss { kind: LossKind, after_grant: Gap, is_new: Bool }
@@ -55,7 +61,12 @@ data World {
   narrowing: Back,
   share: WholePercent,
   minimums: [FewCents; 5],
+  first_month: FirstMonth,
+  payments: Frequency,
+  minimum_due: MinimumDue,
   paid_years: PaidYears,
+  paid_periods: PaidPeriods,  // Of the next year, counting round if it has too few.
+  paid_so_far: FewCents?,
   earlier_credit: FewCents?,
   patents: [PatentSketch; 3],
   sales: [SaleSketch; 8],
@@ -141,21 +152,87 @@ fn World.royalty(self, sale: SaleSketch, with_changes: Bool) -> Int {
   royalty
 }
 
-fn World.due(self, year: Int, with_changes: Bool) -> Int {
-  sales = @sales.filter(sale => sale.sold / 3 == year)
-  earned = sales.sum(sale => if with_changes {
+table months_in(payments: Frequency) -> Int {
+  :yearly      => 12
+  :half_yearly => 6
+  :quarterly   => 3
+}
+
+fn World.month_of(self, day: Int) -> Int { @first_month + day.floor_mod(3) * 4 }
+fn World.paid_months(self) -> Int { @paid_periods * months_in(@payments) % 12 }
+fn World.minimum(self, year: Int) -> Int { @minimums[min(year, 4)] }
+
+fn World.is_paid(self, sale: SaleSketch) -> Bool {
+  sale.sold / 3 * 12 + @month_of(sale.sold) <= @paid_years * 12 + @paid_months()
+}
+
+// A year's royalties to the end of a month, as they are now or as they were billed.
+fn World.royalties(self, year: Int, month: Int, with_changes: Bool) -> Int {
+  sales = @sales.filter(sale => sale.sold / 3 == year and @month_of(sale.sold) <= month)
+  sales.sum(sale => if with_changes {
     @royalty(sale, true)
   } else {
     sale.billed else @royalty(sale, false)
   })
+}
 
-  max(earned, @minimums[year])
+fn World.owed(self, year: Int, month: Int, with_changes: Bool) -> Int {
+  minimum_from = if @minimum_due == :first_payment { months_in(@payments) } else { 12 }
+  royalties = @royalties(year, month, with_changes)
+  if month >= minimum_from { max(royalties, @minimum(year)) } else { royalties }
+}
+
+fn World.already_paid(self, year: Int) -> Int {
+  if year > @paid_years or @paid_months() == 0 { return 0 }
+  @paid_so_far else @owed(year, @paid_months(), false)
+}
+
+// Each row's last day, with its earned, bill, credit used, cash, paid so far, excess and credit
+// left.
+fn World.rows(self, opening_credit: Int) -> List<(Text, [Int; 7])> {
+  var rows = List<(Text, [Int; 7])>(), credit = opening_credit
+  step = months_in(@payments)
+  for year in @paid_years..6 {
+    is_part_paid = year == @paid_years and @paid_months() > 0
+    if not is_part_paid and @sales.all(sale => sale.sold / 3 < year) { break }
+    var paid = @already_paid(year)
+    for month in 1..=12 {
+      if month % step != 0 or (is_part_paid and month <= @paid_months()) { continue }
+
+      // The bill is met a cent at a time.
+      owed = @owed(year, month, true)
+      var cash = 0, used = 0
+      while paid < owed {
+        if paid >= @minimum(year) and used < credit { used += 1 } else { cash += 1 }
+        paid += 1
+      }
+
+      excess = if is_part_paid and month == 12 { paid - owed } else { 0 }
+      credit += excess - used
+      earned = @royalties(year, month, true) - @royalties(year, month - step, true)
+      rows.push(
+        (
+          "{2020 + year}-{month_end(month)}",
+          [earned, cash + used, used, cash, paid, excess, credit],
+        )
+      )
+    }
+  }
+
+  rows
 }
 
 // What follows turns a World into the library's records.
 
-fn date_of(day: Int) -> Date {
-  Date.of(2020 + day.floor_div(3), day.floor_mod(3) * 4 + 1, 1) else panic("a date")
+fn World.date_of(self, day: Int) -> Date {
+  Date.of(2020 + day.floor_div(3), @month_of(day), 1) else panic("a date")
+}
+
+table month_end(month: Int) -> Str {
+  3    => "03-31"
+  6    => "06-30"
+  9    => "09-30"
+  else => "12-31"
 }
 
 fn reach_of(back: Back) -> Reach {
@@ -178,6 +255,8 @@ fn World.license(self) -> License {
       p => (copy p.name, Rates { patent: library_rate(p, true), know_how: library_rate(p, false) }),
     ),
     deductible_percent: FourPlaces(@share),
+    payments: @payments,
+    minimum_due: @minimum_due,
     minimums: List.filled_by(5, year => Minimum {
       from_year: 2020 + year,
       amount: Amount.units(@minimums[year]),
@@ -194,7 +273,7 @@ fn World.license(self) -> License {
   }
 }
 
-fn PatentSketch.events(self, are_new: Bool) -> List<Event> {
+fn PatentSketch.events(self, world: World, are_new: Bool) -> List<Event> {
   var events = List<Event>()
   for (kind, day, is_new) in @dated_losses() {
     status: Status = match kind {
@@ -203,11 +282,11 @@ fn PatentSketch.events(self, are_new: Bool) -> List<Event> {
       :narrowing(product) => :narrowed_to_exclude([product.name])
     }
 
-    if is_new == are_new { events.push(Event { on: date_of(day), status }) }
+    if is_new == are_new { events.push(Event { on: world.date_of(day), status }) }
   }
 
   if @grant is some((_, is_new)) and is_new == are_new {
-    events.push(Event { on: date_of(@granted()), status: :granted })
+    events.push(Event { on: world.date_of(@granted()), status: :granted })
   }
 
   events
@@ -221,17 +300,22 @@ fn World.records(self) -> Records {
     earlier_credit: Amount.units(@earlier_credit else 0),
   }
 
+  if @paid_months() > 0 {
+    records.paid_through = :day(date("{2020 + @paid_years}-{month_end(@paid_months())}"))
+    records.paid_so_far = @paid_so_far.map(cents => Amount.units(cents))
+  }
+
   for at, patent in @patents {
     records.patents.push(Patent {
       id: "{at}",
       country: patent.place.name.upper_ascii(),
       products: Product.all.filter(p => patent.claims(p)).map(p => copy p.name),
-      filed_on: date_of(patent.filed),
-      expires_on: date_of(patent.expires()),
-      history: patent.events(false),
+      filed_on: @date_of(patent.filed),
+      expires_on: @date_of(patent.expires()),
+      history: patent.events(self, false),
     })
 
-    for event in patent.events(true) {
+    for event in patent.events(self, true) {
       records.changes.push(Change { patent: "{at}", on: event.on, status: event.status })
     }
   }
@@ -241,12 +325,12 @@ fn World.records(self) -> Records {
       id: "{at}",
       product: sale.product.name,
       made_in: sale.made_in.name.upper_ascii(),
-      made_on: if sale.stored > 0 { date_of(sale.sold - sale.stored) } else { none },
+      made_on: if sale.stored > 0 { @date_of(sale.sold - sale.stored) } else { none },
       sold_in: sale.sold_in.name.upper_ascii(),
-      sold_on: date_of(sale.sold),
+      sold_on: @date_of(sale.sold),
       net_sales: Amount.units(sale.net),
       paid_to_others: Amount.units(sale.to_others),
-      billed: if sale.sold / 3 < @paid_years and sale.billed is some(cents) {
+      billed: if @is_paid(sale) and sale.billed is some(cents) {
         Amount.units(cents)
       } else {
         none
@@ -257,6 +341,22 @@ fn World.records(self) -> Records {
   records
 }
 
+fn row_of(payment: Payment) -> (Text, [Int; 7]) {
+  bill = payment.bill
+  (
+    "{bill.ends_on()}",
+    [
+      bill.earned.units,
+      bill.due().units,
+      payment.credit_used.units,
+      payment.cash.units,
+      bill.paid_so_far().units,
+      bill.excess().units,
+      payment.credit_left.units,
+    ],
+  )
+}
+
 test "the statement agrees with the model" (world: World) {
   statement = recalculate(world.records())
   for at, sale in world.sales {
@@ -265,34 +365,44 @@ test "the statement agrees with the model" (world: World) {
   }
 
   var overpaid = 0
-  for year in 0..world.paid_years { overpaid += world.due(year, false) - world.due(year, true) }
+  for year in 0..world.paid_years {
+    overpaid += world.owed(year, 12, false) - world.owed(year, 12, true)
+  }
+
   expect statement.overpaid.units == overpaid
+
+  (open_year, months) = (world.paid_years, world.paid_months())
+  expect (statement.part_paid_year is none) == (months == 0)
+  if statement.part_paid_year is some(part) {
+    expect part.year == 2020 + open_year and part.paid_so_far.units == world.already_paid(open_year)
+    expect part.owed_so_far.units == world.owed(open_year, months, true)
+    expect part.overpaid == part.paid_so_far - part.owed_so_far
+  }
+
+  part_overbilled = Amount.units(
+    world.royalties(open_year, months, false) - world.royalties(open_year, months, true)
+  )
   expect statement.markets.sum(market => market.overbilled())
-    == statement.years.sum(year => year.billed - year.earned)
+    == statement.years.sum(year => year.billed - year.earned) + part_overbilled
 
   balance = overpaid + (world.earlier_credit else 0)
   expect statement.arrears.units == max(-balance, 0)
 
-  var credit = max(balance, 0), payments = List<Int>()
-  for year in world.paid_years..5 {
-    if world.sales.all(sale => sale.sold / 3 < year) { break }
-    payment = max(world.due(year, true) - credit, world.minimums[year])
-    credit -= world.due(year, true) - payment
-    payments.push(payment)
-  }
-
-  expect statement.schedule.payments.map(payment => payment.cash.units) == payments
-  expect statement.schedule.unused.units == credit
+  rows = world.rows(max(balance, 0))
+  expect statement.schedule.payments.map(row_of) == rows
+  expect statement.schedule.unused.units == (rows.last()?.1[6] else max(balance, 0))
 }
 
 // The records for next time, as README.md says to enter them.
 fn settled(records: Records) -> Records {
+  statement = recalculate(records)
   Records {
     ..records,
     patents: records.patents_now(),
     changes: [],
     sales: records.sales.map(sale => Sale { ..sale, billed: none }),
-    earlier_credit: recalculate(records).credit,
+    earlier_credit: statement.credit,
+    paid_so_far: statement.part_paid_year?.paid_so_far,
   }
 }
 
@@ -304,13 +414,19 @@ test "a statement that's settled as README.md says gives no difference next time
     == recalculate(records).lines.map(line => line.after)
 }
 
-test "credit that's carried over as README.md says keeps to its schedule" (world: World) {
+test "after any payment that's entered as README.md says, the rest stay the same" (world: World) {
   schedule = recalculate(world.records()).schedule
   var records = settled(world.records())
   expect recalculate(records).schedule == schedule
   for at, payment in schedule.payments {
-    records.paid_through = :year(payment.bill.year)
-    records.earlier_credit -= payment.credit_used
+    records.paid_through = :day(payment.bill.ends_on())
+    records.earlier_credit = payment.credit_left
+    records.paid_so_far = if payment.bill.last_month < 12 {
+      payment.bill.paid_so_far()
+    } else {
+      none
+    }
+
     later = recalculate(records).schedule
     expect later.payments == schedule.payments[at + 1..] and later.unused == schedule.unused
   }
