@@ -21,19 +21,30 @@ sales = [
      "sold_in": COUNTRIES[n // 11 % 10], "sold_on": f"{2010 + n % 20}-06-01", "net_sales": 100}
     for n in range(SALES)
 ]
-with tempfile.NamedTemporaryFile("w") as file:
-    json.dump({
-        "license": {"products": {product: RATES for product in PRODUCTS}},
-        "patents": patents,
-        "changes": [{"patent": p["id"], "on": "2020-01-01", "status": "lapsed"} for p in patents],
-        "sales": sales,
-        "paid_through": 2024,
-    }, file)
-    file.flush()
-    report = subprocess.run([os.environ["PROGRAM"], "--sales", file.name],
-                            check=True, capture_output=True, text=True).stdout
+
+
+def report_for(payments, paid_through):
+    with tempfile.NamedTemporaryFile("w") as file:
+        json.dump({
+            "license": {"products": {product: RATES for product in PRODUCTS}, "payments": payments},
+            "patents": patents,
+            "changes": [{"patent": p["id"], "on": "2020-01-01", "status": "lapsed"} for p in patents],
+            "sales": sales,
+            "paid_through": paid_through,
+        }, file)
+        file.flush()
+        return subprocess.run([os.environ["PROGRAM"], "--sales", file.name],
+                              check=True, capture_output=True, text=True).stdout
+
 
 # A quarter of the sales were overbilled by 3 each, and another quarter will each earn 2.
+report = report_for("yearly", 2024)
 assert f"Difference: {SALES // 4 * 3:,}.00 overpaid\n" in report
 assert report.endswith(f"Unused credit: {SALES // 4:,}.00\n")
 assert report.count("(know-how)") == SALES // 2
+
+# By the quarter, 2024's share of the difference is an excess instead, and as much credit is left.
+report = report_for("quarterly", "2024-06-30")
+assert f"Difference: {SALES // 5 * 3:,}.00 overpaid\n" in report
+assert f"2024 so far: {SALES // 20 * 3:,}.00 overpaid\n" in report
+assert report.endswith(f"Unused credit: {SALES // 4:,}.00\n")
