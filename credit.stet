@@ -2,7 +2,7 @@
 pub module
 
 import json { Json }
-import time { Date, Month, Year }
+import time { Date, Month, Year, month_length }
 import ./money { Money }
 import ./period { MinimumDue, last_day_of }
 
@@ -19,7 +19,12 @@ pub data Bill {
   paid_before: Money = 0,
 } where earned_before.checked_add(earned) is not none, "the year's royalties are too large"
 
-pub fn Bill.ends_on(self) -> Date { last_day_of(@year, @last_month) }
+pub fn Bill.ends_on(self) -> Date {
+  claim result.year == @year and result.month == @last_month
+  claim result.day == month_length(@year, @last_month)
+
+  last_day_of(@year, @last_month)
+}
 
 // Royalties count toward the minimum, and aren't paid on top of it.
 pub fn Bill.owed_so_far(self) -> Money {
@@ -35,13 +40,28 @@ pub fn Bill.owed_so_far(self) -> Money {
 }
 
 // The amount of the bill.
-pub fn Bill.due(self) -> Money { max(@owed_so_far() - @paid_before, 0) }
+pub fn Bill.due(self) -> Money {
+  claim if @paid_before >= @owed_so_far() {
+    result == 0
+  } else {
+    @paid_before + result == @owed_so_far()
+  }
+
+  max(@owed_so_far() - @paid_before, 0)
+}
 
 // What has been paid for the year once this bill is met.
-pub fn Bill.paid_so_far(self) -> Money { @paid_before + @due() }
+pub fn Bill.paid_so_far(self) -> Money {
+  claim result == max(@paid_before, @owed_so_far())
+
+  @paid_before + @due()
+}
 
 // What the year is still overpaid by as it ends, which joins the credit.
 pub fn Bill.excess(self) -> Money {
+  claim (result > 0) == (@last_month == 12 and @paid_before > @owed_so_far())
+  claim result == 0 or @paid_before - result == @owed_so_far()
+
   if @last_month == 12 { @paid_so_far() - @owed_so_far() } else { 0 }
 }
 
@@ -119,7 +139,13 @@ pub fn schedule(credit: Money, bills: [Bill]) -> Schedule fails money.TooLarge {
   }
 
   var payments = List<Payment>(), left = credit
-  for bill in bills {
+  for at, bill in bills {
+    invariant payments.size == at
+    invariant left == if at == 0 { credit } else { payments[at - 1].credit_left }
+    invariant every i, payment in payments {
+      payment.is_met_from(if i == 0 { credit } else { payments[i - 1].credit_left })
+    }
+
     above_minimum = max(bill.paid_so_far() - max(bill.paid_before, bill.minimum), 0)
     credit_used = min(left, above_minimum)
     left = money.add(left - credit_used, bill.excess())

@@ -186,7 +186,11 @@ pub fn Records.check(self) fails Problem {
   }
 
   var sale_ids = Set<Str>()
-  for sale in @sales {
+  for at, sale in @sales {
+    invariant every id in sale_ids {
+      any done in @sales[..at] { done.id == id }
+    }
+
     if not sale_ids.add(sale.id) { fail Problem.repeated_sale(sale.id) }
     if not @license.products.has(sale.product) {
       fail Problem.sale_of_unlicensed_product(sale.id, sale.product)

@@ -3,7 +3,9 @@ pub module
 
 import json { Json }
 import time { Year }
-import ./billing { PartPaidYear, coming_bills, is_next, is_right_bill, part_paid_year }
+import ./billing {
+  PartPaidYear, coming_bills, is_first, is_next, is_right_bill, is_right_part, part_paid_year,
+}
 import ./credit { Bill, Schedule, schedule }
 import ./license { License }
 import ./line { Line, are_too_large, line_for }
@@ -91,15 +93,14 @@ pub fn recalculate(records: Records) -> Statement fails Problem | money.TooLarge
           + result.schedule.unused.units
   }
 
+  claim if succeeds { is_right_part(result.part_paid_year, records, result.lines) }
+
   // The schedule has each later period in turn, with its own sales and what its year has paid.
   claim if succeeds {
     every at, payment in result.schedule.payments {
       is_right_bill(payment.bill, result.lines, records.license)
         and if at == 0 {
-          payment.bill.year == open_year
-            and payment.bill.last_month
-              == records.paid_through.months_paid() + records.license.payments.months
-            and payment.bill.paid_before == (result.part_paid_year?.paid_so_far else 0)
+          is_first(payment.bill, records, result.part_paid_year)
         } else {
           is_next(payment.bill, result.schedule.payments[at - 1].bill, records.license.payments)
         }
@@ -168,7 +169,11 @@ pub fn recalculate(records: Records) -> Statement fails Problem | money.TooLarge
   // Nothing is known about what later years will earn.
   last_paid = records.paid_through.last_day()
   last_year = max(totals.keys().max() else last_paid.year, last_paid.year)
-  bills = coming_bills(lines, records.license, records.paid_through, part_paid, last_year)
+  prove every at, sale in records.sales { lines[at].year() == sale.sold_on.year }
+  prove every line in lines { line.year() <= last_year }
+  prove every sale in records.sales { sale.sold_on.year <= last_year }
+  bills = coming_bills(records, lines, part_paid, last_year)
+  proof excess_fits(records, lines, part_paid, bills)
   Statement {
     paid_through: records.paid_through,
     payments: records.license.payments,
@@ -319,5 +324,35 @@ proof fn years_fit(records: Records, lines: [Line], years: [PaidYear]) {
 
     sum_bounds(years, year => year.paid.units, 0, always_fits)
     sum_bounds(years, year => year.due.units, 0, always_fits)
+  }
+}
+
+proof fn excess_fits(records: Records, lines: [Line], part_paid: PartPaidYear?, bills: [Bill]) {
+  require is_right_part(part_paid, records, lines)
+  require billing.are_in_turn(bills, records.license.payments)
+  require bills.size == 0 or is_first(bills[0], records, part_paid)
+  require lines.sum(line => line.billed().units) <= cents_in(records.sales)
+
+  claim bills.sum(bill => bill.excess().units) <= cents_entered(records)
+  claim every at, bill in bills {
+    if bill.excess() > 0 {
+      every earlier in bills[..at + 1] { earlier.due() == 0 }
+    }
+  }
+
+  if bills.size > 0 {
+    billing.only_what_was_paid_is_excess(bills, records.license.payments)
+  }
+
+  if part_paid is some(part) {
+    billing.some_sales_are_part_of_the_total(
+      part.year,
+      0,
+      records.paid_through.last_day().month,
+      lines,
+      lines.size,
+    )
+    prove records.license.minimum_in(part.year).units
+      <= records.license.minimums.sum(step => step.amount.units)
   }
 }
