@@ -131,6 +131,10 @@ pub fn schedule(credit: Money, bills: [Bill]) -> Schedule fails money.TooLarge {
     result.payments.sum(payment => payment.credit_used.units) + result.unused.units == all_credit
   }
 
+  claim if succeeds {
+    result.unused == (result.payments.last()?.credit_left else credit)
+  }
+
   // What ends up unused was on hand after every payment, unless it's a later excess.
   claim if succeeds {
     every at, payment in result.payments {

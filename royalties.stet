@@ -138,6 +138,10 @@ pub fn recalculate(records: Records) -> Statement fails Problem | money.TooLarge
     }
   }
 
+  claim if succeeds {
+    result.schedule.unused == (result.schedule.payments.last()?.credit_left else result.credit)
+  }
+
   // While credit goes unused, no cash takes a year's payments above its minimum.
   claim if succeeds and result.schedule.unused > 0 {
     every payment in result.schedule.payments {

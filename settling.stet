@@ -1,0 +1,265 @@
+// What settling a statement and making its payments does to the next. This module has only proofs.
+import ./billing { earned_between, is_first, is_next, is_right_bill }
+import ./credit { Payment }
+import ./license { License }
+import ./line { Line, line_for }
+import ./money { Money }
+import ./patent { Patent }
+import ./records { Records }
+import ./royalties { Statement, billed_in, earned_in, recalculate }
+import ./sale { Sale }
+
+// `next` is what README.md says to enter, once the statement is settled and its first `made`
+// payments have been made.
+pub spec fn is_entered_after(
+  next: Records,
+  records: Records,
+  statement: Statement,
+  made: Int,
+) -> Bool {
+  payments = statement.schedule.payments
+  identical(next.license, records.license)
+    and next.changes.size == 0
+    and next.sales.size == statement.lines.size
+    and (every at, line in statement.lines {
+      Sale { ..next.sales[at], billed: line.sale.billed } == line.sale
+        and (next.sales[at].billed is none or next.sales[at].billed == line.after.charge.royalty)
+    })
+    and 0 <= made <= payments.size
+    and if made == 0 {
+      next.paid_through == records.paid_through
+        and next.earlier_credit == statement.credit
+        and next.paid_so_far == statement.part_paid_year?.paid_so_far
+    } else {
+      row = payments[made - 1]
+      next.paid_through.last_day() == row.bill.ends_on()
+        and next.earlier_credit == row.credit_left
+        and if row.bill.last_month == 12 {
+          next.paid_so_far is none
+        } else {
+          next.paid_so_far == row.bill.paid_so_far()
+        }
+    }
+}
+
+pub proof fn the_remaining_payments_stay_the_same(records: Records, next: Records, made: Size) {
+  claim if recalculate(records) returns statement
+      and next.patents == records.patents_now()
+      and is_entered_after(next, records, statement, made)
+      and recalculate(next) returns later {
+    later.schedule.payments == statement.schedule.payments[made..]
+      and later.schedule.unused == statement.schedule.unused
+      and later.overpaid == 0
+  }
+
+  if recalculate(records) returns statement
+      and next.patents == records.patents_now()
+      and is_entered_after(next, records, statement, made)
+      and recalculate(next) returns later {
+    the_lines_are_settled(records, next, statement, later, made)
+    prove every year in later.years { year.paid == year.due } by {
+      settled_lines_are_billed_as_earned(year.year, statement.lines, later.lines)
+    }
+
+    sum_same(later.years, year => year.paid.units, year => year.due.units)
+    prove later.overpaid == 0 and later.credit == next.earlier_credit
+    prove is_schedule_of(statement, records)
+    prove is_schedule_of(later, next)
+    the_schedule_carries_on(records, next, statement, later, made)
+  }
+}
+
+// What follows is only for the proof above.
+
+spec fn are_settled(later: [Line], lines: [Line]) -> Bool {
+  later.size == lines.size and every at, line in lines {
+    later[at].sale.sold_on == line.sale.sold_on
+      and later[at].after.charge.royalty == line.after.charge.royalty
+      and (later[at].sale.billed else later[at].before.charge.royalty) == line.after.charge.royalty
+  }
+}
+
+proof fn a_price_ignores_what_was_billed(
+  sale: Sale,
+  other: Sale,
+  license: License,
+  patents: [Patent],
+) {
+  require Sale { ..other, billed: sale.billed } == sale
+
+  claim if license.products.get(sale.product) is some(rates) {
+    other.price(rates, license, patents).charge == sale.price(rates, license, patents).charge
+  }
+
+  prove every patent in patents {
+    other.is_covered_by(patent, license) == sale.is_covered_by(patent, license)
+  }
+}
+
+proof fn the_lines_are_settled(
+  records: Records,
+  next: Records,
+  statement: Statement,
+  later: Statement,
+  made: Int,
+) {
+  require recalculate(records) returns first and first == statement
+  require recalculate(next) returns second and second == later
+  require next.patents == records.patents_now(), is_entered_after(next, records, statement, made)
+
+  claim are_settled(later.lines, statement.lines)
+
+  prove every patent in next.patents { next.updated(patent) == patent }
+  prove next.patents_now() == next.patents
+  prove every at, line in statement.lines {
+    later.lines[at].sale == next.sales[at]
+      and later.lines[at].after.charge == line.after.charge
+      and later.lines[at].before.charge == line.after.charge
+  } by {
+    prove line.sale == records.sales[at]
+    a_price_ignores_what_was_billed(
+      records.sales[at],
+      next.sales[at],
+      records.license,
+      next.patents,
+    )
+  }
+}
+
+proof fn settled_lines_are_billed_as_earned(year: Int, lines: [Line], later: [Line]) {
+  require are_settled(later, lines)
+
+  claim billed_in(year, later) == earned_in(year, later)
+}
+
+proof fn settled_lines_earn_the_same(
+  year: Int,
+  after: Int,
+  through: Int,
+  lines: [Line],
+  later: [Line],
+) {
+  require are_settled(later, lines)
+
+  claim earned_between(year, after, through, later) == earned_between(year, after, through, lines)
+}
+
+// What `recalculate` claims of its schedule.
+spec fn is_schedule_of(statement: Statement, records: Records) -> Bool {
+  payments = statement.schedule.payments
+  billing.is_right_part(statement.part_paid_year, records, statement.lines)
+    and (every at, payment in payments {
+      is_right_bill(payment.bill, statement.lines, records.license)
+        and if at == 0 {
+          is_first(payment.bill, records, statement.part_paid_year)
+            and payment.is_met_from(statement.credit)
+        } else {
+          is_next(payment.bill, payments[at - 1].bill, records.license.payments)
+            and payment.is_met_from(payments[at - 1].credit_left)
+        }
+    })
+    and statement.schedule.unused == (payments.last()?.credit_left else statement.credit)
+    and if payments.last() is some(last) {
+      last.bill.last_month == 12
+        and (every line in statement.lines { line.sale.sold_on.year <= last.bill.year })
+        and (statement.part_paid_year?.year == last.bill.year
+          or any line in statement.lines { line.sale.sold_on.year == last.bill.year })
+    } else {
+      statement.part_paid_year is none and every line in statement.lines {
+        line.sale.sold_on.year < records.paid_through.open_year()
+      }
+    }
+}
+
+proof fn years_never_go_back(statement: Statement, records: Records, from: Int, to: Int) {
+  require is_schedule_of(statement, records), 0 <= from <= to < statement.schedule.payments.size
+
+  claim statement.schedule.payments[from].bill.year <= statement.schedule.payments[to].bill.year
+
+  if from < to { years_never_go_back(statement, records, from, to - 1) }
+}
+
+spec fn carries_on(
+  records: Records,
+  next: Records,
+  statement: Statement,
+  later: Statement,
+  made: Int,
+) -> Bool {
+  is_schedule_of(statement, records)
+    and is_schedule_of(later, next)
+    and is_entered_after(next, records, statement, made)
+    and are_settled(later.lines, statement.lines)
+    and later.credit == next.earlier_credit
+}
+
+proof fn a_row_stays_the_same(
+  records: Records,
+  next: Records,
+  statement: Statement,
+  later: Statement,
+  made: Int,
+  at: Int,
+) {
+  spec payments = statement.schedule.payments
+
+  require carries_on(records, next, statement, later, made)
+  require 0 <= at < later.schedule.payments.size, made + at < payments.size
+
+  claim later.schedule.payments[at] == payments[made + at]
+
+  if at > 0 {
+    a_row_stays_the_same(records, next, statement, later, made, at - 1)
+  }
+
+  spec bill = payments[made + at].bill
+  spec again = later.schedule.payments[at].bill
+  spec months_before = bill.last_month - records.license.payments.months
+  settled_lines_earn_the_same(bill.year, 0, months_before, statement.lines, later.lines)
+  settled_lines_earn_the_same(
+    bill.year, months_before, bill.last_month, statement.lines, later.lines,
+  )
+  prove is_right_bill(bill, statement.lines, records.license)
+    and is_right_bill(again, later.lines, next.license)
+  prove again.year == bill.year
+    and again.last_month == bill.last_month
+    and again.paid_before == bill.paid_before
+  prove again == bill
+}
+
+proof fn the_schedule_carries_on(
+  records: Records,
+  next: Records,
+  statement: Statement,
+  later: Statement,
+  made: Int,
+) {
+  spec payments = statement.schedule.payments
+  spec rest = later.schedule.payments
+
+  require carries_on(records, next, statement, later, made)
+
+  claim rest == payments[made..] and later.schedule.unused == statement.schedule.unused
+
+  spec both = min(rest.size, payments.size - made)
+  prove every at in 0..both { rest[at] == payments[made + at] } by {
+    a_row_stays_the_same(records, next, statement, later, made, at)
+  }
+
+  // Whichever schedule went on after the other's end would bill a year beyond the last sale's.
+  if both < rest.size {
+    years_never_go_back(later, next, both, rest.size - 1)
+    years_never_go_back(later, next, 0, max(both - 1, 0))
+    prove every line in later.lines { line.sale.sold_on.year < rest[both].bill.year }
+    prove later.part_paid_year?.year != rest[rest.size - 1].bill.year
+  }
+
+  if made + both < payments.size {
+    years_never_go_back(statement, records, made + both, payments.size - 1)
+    years_never_go_back(statement, records, 0, max(made + both - 1, 0))
+    prove every line in statement.lines { line.sale.sold_on.year < payments[made + both].bill.year }
+    prove statement.part_paid_year?.year != payments[payments.size - 1].bill.year
+  }
+
+  prove rest.size == payments.size - made
+}
