@@ -104,7 +104,6 @@ internal fn part_paid_year(records: Records, lines: [Line]) -> PartPaidYear? {
     invariant billed.units == billed_through(year, last_month, lines[..at])
     invariant earned.units == earned_between(year, 0, last_month, lines[..at])
 
-    proof some_sales_are_part_of_the_total(year, 0, last_month, lines, at + 1)
     if line.year() == year and line.sale.sold_on.month <= last_month {
       billed = money.add(billed, line.billed())
       earned = money.add(earned, line.earned())
@@ -306,6 +305,5 @@ internal proof fn only_what_was_paid_is_excess(bills: [Bill], payments: Frequenc
 
   if bills.size > 1 {
     only_what_was_paid_is_excess(bills[..bills.size - 1], payments)
-    prove is_next(last, bills[bills.size - 2], payments)
   }
 }

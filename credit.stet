@@ -144,11 +144,7 @@ pub fn schedule(credit: Money, bills: [Bill]) -> Schedule fails money.TooLarge {
 
   var payments = List<Payment>(), left = credit
   for at, bill in bills {
-    invariant payments.size == at
     invariant left == if at == 0 { credit } else { payments[at - 1].credit_left }
-    invariant every i, payment in payments {
-      payment.is_met_from(if i == 0 { credit } else { payments[i - 1].credit_left })
-    }
 
     above_minimum = max(bill.paid_so_far() - max(bill.paid_before, bill.minimum), 0)
     credit_used = min(left, above_minimum)

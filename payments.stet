@@ -56,7 +56,6 @@ pub proof fn periods_never_change_what_a_year_costs(records: Records, year: Year
 
   if recalculate(records) returns statement and statement.schedule.payments.size > 0 {
     spec payments = statement.schedule.payments
-    prove every payment in payments { keeps_minimum(payment) }
     prove already_paid(year, statement)
       == if year == payments[0].bill.year { payments[0].bill.paid_before.units } else { 0 }
     a_year_adds_up(year, payments, statement.lines, records.license)
@@ -104,18 +103,7 @@ proof fn a_year_adds_up(year: Year, payments: [Payment], lines: [Line], license:
   }
 
   spec earlier = payments[..payments.size - 1]
-  spec payment = payments[payments.size - 1]
-  prove keeps_minimum(payment) and is_right_bill(last, lines, license)
-  prove cash == cash_in(year, earlier) + if last.year == year { payment.cash.units } else { 0 }
-  prove credit
-    == credit_in(year, earlier) + if last.year == year { payment.credit_used.units } else { 0 }
-  prove excess_in(year, payments)
-    == excess_in(year, earlier) + if last.year == year { last.excess().units } else { 0 }
   twelve_months_make_a_year(year, lines)
   billing.periods_add_up(year, 12 - license.payments.months, 12, lines)
-  if earlier.size > 0 {
-    a_year_adds_up(year, earlier, lines, license)
-    prove is_next(last, earlier[earlier.size - 1].bill, license.payments)
-    prove is_right_bill(earlier[earlier.size - 1].bill, lines, license)
-  }
+  if earlier.size > 0 { a_year_adds_up(year, earlier, lines, license) }
 }

@@ -322,6 +322,7 @@ proof fn years_fit(records: Records, lines: [Line], years: [PaidYear]) {
     prove every year in years {
       year.paid.units <= always_fits and year.due.units <= always_fits
     } by {
+      // The royalties are part of the sales' total, and the minimum is one of those listed.
       a_year_is_part_of_the_total(year.year, lines)
       prove year.minimum.units <= records.license.minimums.sum(step => step.amount.units)
     }
@@ -356,7 +357,5 @@ proof fn excess_fits(records: Records, lines: [Line], part_paid: PartPaidYear?, 
       lines,
       lines.size,
     )
-    prove records.license.minimum_in(part.year).units
-      <= records.license.minimums.sum(step => step.amount.units)
   }
 }

@@ -90,10 +90,6 @@ proof fn a_price_ignores_what_was_billed(
   claim if license.products.get(sale.product) is some(rates) {
     other.price(rates, license, patents).charge == sale.price(rates, license, patents).charge
   }
-
-  prove every patent in patents {
-    other.is_covered_by(patent, license) == sale.is_covered_by(patent, license)
-  }
 }
 
 proof fn the_lines_are_settled(
@@ -109,7 +105,6 @@ proof fn the_lines_are_settled(
 
   claim are_settled(later.lines, statement.lines)
 
-  prove every patent in next.patents { next.updated(patent) == patent }
   prove next.patents_now() == next.patents
   prove every at, line in statement.lines {
     later.lines[at].sale == next.sales[at]
@@ -257,9 +252,9 @@ proof fn the_schedule_carries_on(
   if made + both < payments.size {
     years_never_go_back(statement, records, made + both, payments.size - 1)
     years_never_go_back(statement, records, 0, max(made + both - 1, 0))
+
+    // That's as impossible for the first statement as for the later one.
     prove every line in statement.lines { line.sale.sold_on.year < payments[made + both].bill.year }
     prove statement.part_paid_year?.year != payments[payments.size - 1].bill.year
   }
-
-  prove rest.size == payments.size - made
 }
