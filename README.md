@@ -3,6 +3,8 @@
 A Stet library that recalculates a university's license royalties when patents lapse, narrow, are
 revoked or are granted late. It prices each sale without the changes and with them, reapplies
 deductions and annual minimums, and returns the difference and a schedule for using any credit.
+A license may be paid by the year, the half year or the quarter, and recalculated after any payment.
+NOTES.md has the rules for each period's bill.
 
 ## The command
 
@@ -35,6 +37,11 @@ fn main() {
   }
 }
 ```
+
+A payment has its `credit_used`, `cash` and `credit_left`, and its `bill` has the period's `earned`,
+`ends_on()`, `due()`, `paid_so_far()` and `excess()`. In JSON, those four methods are fields of the
+payment. In mid-year, `statement.part_paid_year` has that year's `paid_so_far`, `owed_so_far` and
+`overpaid`. `paid_through` is `:year(2026)` or `:day(date)`, and a statement repeats it as entered.
 
 `recalculate` fails with a `records.Problem` if the records contradict themselves, and with
 `money.TooLarge` if a total doesn't fit in 64 bits of cents.
@@ -110,35 +117,48 @@ changes. If both sets of records give a statement:
   excludes by the day of the grant bears none. A lapse or a revocation has no exception.
 
 **The difference and the credit**
-- The paid years run from the first sale's. Each adds up its sales, with a sale's `billed` amount in
+- The years that are paid in full run from the first sale's. Each adds up its sales, with a sale's `billed` amount in
   place of its old royalty, and applies its minimum. The difference adds up those years.
-- The totals by product and country add up the same sales, each once.
-- The schedule has each later year through the last sale's, and no payment is below that year's
-  minimum. Each year uses all of the credit that's left, or all that its minimum allows. None is
-  lost or used twice.
+- A part-paid year is in neither the difference, the credit nor the arrears. What it owes so far is
+  its paid periods' royalties, or its minimum if that's due and is more. What it has paid is
+  `paid_so_far`, or else the same from what those sales were billed.
+- The totals by product and country add up the sales through `paid_through`, each once.
+
+**The schedule**
+- It has each later period in turn, to the end of the last sale's year or the part-paid year. A
+  period's bill is what its year owes so far less what's been paid for it, and never below zero.
+- A bill is met in cash until its year's payments reach the minimum, then from credit while it
+  lasts, and then in cash again. No credit is lost or used twice, including any excess.
+- Each year's cash and credit, with what was already paid and less any excess, come to its royalties
+  or its minimum, whichever is more. Without the credit, they still reach the minimum. All of
+  `paid_so_far` counts toward that, since the records don't say how much of it was cash.
+- Settle a statement, make any number of its payments in order, and enter them as "After a payment"
+  says. If those records give a statement, it has no difference, and just the remaining payments.
 
 **Refusals**
 - `recalculate` fails with a `Problem` exactly when the records contradict themselves in one of the
   ways that NOTES.md lists, apart from an unknown field, which reading refuses. Otherwise it can
-  only fail with `TooLarge`, and not while all of the net sales, `billed` amounts, minimums and
-  earlier credit add up to nine trillion or less. It never panics, though it can run out of memory.
+  only fail with `TooLarge`, and not while all of the net sales, `billed` amounts, minimums, earlier
+  credit and `paid_so_far` add up to nine trillion or less. It never panics, though it can run out
+  of memory.
 
 ## What's checked at run time
 
 The proofs rely on these, which are checked as each value is read or built: the ranges of amounts
 and rates, that a floor isn't above its rate, that know-how costs no more than a patent, that goods
 are made before they're sold, that a patent is filed before it expires, the form of a country code,
-and that no two minimums begin in the same year.
+that no two minimums begin in the same year, and that a bill's royalties so far fit in an amount.
 
 ## What's only tested
 
 - Reading JSON, including that a term which is left out of the file gets its default.
+- Reading a statement's JSON, including one from before there were periods.
 - The report, the JSON output and the exit codes, and the subtractions in `PaidYear.overpaid` and
   `Market.overbilled`.
 - That above nine trillion, `TooLarge` is only for a total that really doesn't fit.
 - Which problem a refusal names, which covering patent a line names, and the order of the totals by
   product and country, with no row for a market that has no paid sales.
-- That a statement which has been settled isn't counted again, and that its credit carries over.
+- That the records which are entered after a payment are accepted.
 
 The tests also compare the amounts with a separate plain model on generated licenses, and run
-200,000 sales under 200 patents through the built command.
+200,000 sales under 200 patents through the built command, by the year and by the quarter.
