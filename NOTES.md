@@ -26,7 +26,8 @@ None.
 - A narrowing by the day of a late grant forfeits back royalties on the products that it excludes,
   even with no `reach_back` term, since no granted patent ever covered them.
 - A change counts as soon as it's entered. A grant dated 2099 makes back royalties owed now.
-- A lapse after the expiry is accepted, and reaches back like any other. Don't enter an expiry as one.
+- A lapse after the expiry is accepted, and reaches back like any other, so don't enter an expiry
+  as one.
 - A status applies from the start of its day, and a patent covers the day that it expires.
 - On the day of a grant, a narrowing comes before it, and a lapse or a revocation after it.
 - Making is judged on the day the goods were made, so stock made before a lapse is still covered.
@@ -76,5 +77,6 @@ None.
   the rest of its term as another patent.
 - Records are refused for an unknown field, a repeated id, a product that the license doesn't list,
   a change to an unknown patent or before its filing, a narrowing of a product that wasn't covered,
-  a second grant or one after a lapse or revocation, a `paid_through` that ends none of the license's
-  periods, a billed royalty on a sale after `paid_through`, or `paid_so_far` with no part-paid year.
+  a second grant or one after a lapse or revocation, a `paid_through` that ends none of the
+  license's periods, a billed royalty on a sale after `paid_through`, or `paid_so_far` with no
+  part-paid year.

@@ -117,8 +117,9 @@ changes. If both sets of records give a statement:
   excludes by the day of the grant bears none. A lapse or a revocation has no exception.
 
 **The difference and the credit**
-- The years that are paid in full run from the first sale's. Each adds up its sales, with a sale's `billed` amount in
-  place of its old royalty, and applies its minimum. The difference adds up those years.
+- The years that are paid in full run from the first sale's. Each adds up its sales, with a sale's
+  `billed` amount in place of its old royalty, and applies its minimum. The difference adds up those
+  years.
 - A part-paid year is in neither the difference, the credit nor the arrears. What it owes so far is
   its paid periods' royalties, or its minimum if that's due and is more. What it has paid is
   `paid_so_far`, or else the same from what those sales were billed.

@@ -170,6 +170,8 @@ internal fn coming_bills(
     invariant bills.size <= 12 * year + month
     invariant are_in_turn(bills, license.payments)
     invariant every bill in bills { is_right_bill(bill, lines, license) }
+
+    // The loop stands at the end of its last bill, or at `paid_through` before it has made one.
     invariant if bills.last() is some(last) {
       is_first(bills[0], records, part_paid)
         and records.paid_through.open_year() <= last.year <= last_year

@@ -28,7 +28,8 @@ def report_for(payments, paid_through):
         json.dump({
             "license": {"products": {product: RATES for product in PRODUCTS}, "payments": payments},
             "patents": patents,
-            "changes": [{"patent": p["id"], "on": "2020-01-01", "status": "lapsed"} for p in patents],
+            "changes": [{"patent": p["id"], "on": "2020-01-01", "status": "lapsed"}
+                        for p in patents],
             "sales": sales,
             "paid_through": paid_through,
         }, file)
