@@ -1,7 +1,12 @@
 # Notes
 
 ## Open questions
-None.
+1. May a smaller `know_how_deductible_percent` make a sale cost more once its patent is lost? Read
+   by itself, the ticket for that term says so, but rule 5 forbids it. Take 5% with a floor of 1%
+   under a patent, 2% for know-how, and shares of 50 and 0. A sale of 1,000,000 with 80,000 paid to
+   others bears 10,000 under the patent, and would bear 20,000 after a lapse. For now rule 5 wins,
+   and it stays at 10,000, as "Deductions" says below. The same sale bears 20,000 where there never
+   was a patent, or after the patent's expiry, since neither is a loss.
 
 ## Rules that must always hold
 1. A sale bears one royalty, however many patents cover it.
@@ -32,6 +37,16 @@ None.
 - On the day of a grant, a narrowing comes before it, and a lapse or a revocation after it.
 - Making is judged on the day the goods were made, so stock made before a lapse is still covered.
 - A reach in months starts on the same day of the month, or on the last day of a shorter month.
+
+### Deductions
+- The share follows the rate, whether or not the sale has been paid for. It's `deductible_percent`
+  at the patent rate, and `know_how_deductible_percent` at the know-how rate, which is the same if
+  it's left out.
+- A sale that a patent would cover but for a lapse, a narrowing or a revocation never bears more
+  than it would at the patent rate. If the know-how share would leave it higher, it deducts just
+  enough more to bear the same. That goes for a loss in a patent's history too, so it still holds
+  once a statement is settled.
+- A grant can lower a royalty, if the patent rate's larger share outweighs the higher rate.
 - A royalty is rounded for each sale, with half a cent going up. A deduction is rounded down, and
   the floor up.
 - What the floor keeps a sale from deducting isn't carried to another sale or year.
