@@ -56,6 +56,7 @@ decimal places. A rate of 2.5 means 2.5%. A country is two capital letters, and 
 |-|-|-|
 | `license.products` | Each product's `patent` and `know_how` rates, each with a `percent` and a `floor` | |
 | `license.deductible_percent` | How much of the royalties paid to others may be deducted | 0 |
+| `license.know_how_deductible_percent` | The same for a sale at the know-how rate, from 0 to 100. It may be below or above `deductible_percent`, and 0 means that nothing is deducted | `deductible_percent` |
 | `license.minimums` | Each annual minimum's `amount`, which stands `from_year` until the next | none |
 | `license.patents_count_where` | Where a patent has to be in force: `"made"`, `"sold"` or `"made_or_sold"` | either |
 | `license.patent_terms.before_grant` | An application bears the `"know_how_rate"`, the `"patent_rate"`, or `"back_royalties"` to its filing once it's granted | know-how |

@@ -25,7 +25,10 @@ pub type Minimums = List<Minimum>
 pub data License {
   products: Map<Text, Rates>,
   deductible_percent: Percent = 0,  // Of the royalties that are paid to others.
-  minimums: Minimums = [],          // In any order.
+
+  // The same for a sale at the know-how rate. If it's none, `deductible_percent` applies there too.
+  know_how_deductible_percent: Percent? = none,
+  minimums: Minimums = [],  // In any order.
   patents_count_where: Territory = :made_or_sold,
   patent_terms: Terms = Terms {},
   payments: Frequency = :yearly,
@@ -34,12 +37,17 @@ pub data License {
 
 // A silent license allows no deduction, counts patents in both countries, and doesn't reach back.
 claim License { products: Map() }.deductible_percent == 0
+claim License { products: Map() }.know_how_deductible_percent is none
 claim License { products: Map() }.patents_count_where is :made_or_sold
 claim License { products: Map() }.patent_terms == Terms {}
 
 // It's paid by the year, with the minimum due at the last payment.
 claim License { products: Map() }.payments is :yearly
 claim License { products: Map() }.minimum_due is :last_payment
+
+pub fn License.know_how_share(self) -> Percent {
+  @know_how_deductible_percent else @deductible_percent
+}
 
 pub fn License.minimum_in(self, year: Year) -> Money {
   claim if (every step in @minimums { step.from_year > year }) {

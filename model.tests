@@ -60,6 +60,7 @@ data World {
   revocation: Back,
   narrowing: Back,
   share: WholePercent,
+  know_how_share: WholePercent?,
   minimums: [FewCents; 5],
   first_month: FirstMonth,
   payments: Frequency,
@@ -145,7 +146,8 @@ fn World.royalty(self, sale: SaleSketch, with_changes: Bool) -> Int {
 
   (rate, floor) = rate_of(sale.product, is_patented)
   var royalty = (sale.net * rate + 500) / 1000
-  for _ in 0..sale.to_others * @share / 100 {
+  share = if is_patented { @share } else { @know_how_share else @share }
+  for _ in 0..sale.to_others * share / 100 {
     if (royalty - 1) * 1000 >= sale.net * floor { royalty -= 1 }
   }
 
@@ -255,6 +257,7 @@ fn World.license(self) -> License {
       p => (copy p.name, Rates { patent: library_rate(p, true), know_how: library_rate(p, false) }),
     ),
     deductible_percent: FourPlaces(@share),
+    know_how_deductible_percent: @know_how_share.map(share => FourPlaces(share)),
     payments: @payments,
     minimum_due: @minimum_due,
     minimums: List.filled_by(5, year => Minimum {

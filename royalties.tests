@@ -1,7 +1,8 @@
 import ./license { Minimum }
+import ./money { Percent }
 import ./patent { Patent, ReachBack, Status }
 import ./sale { Sale }
-import ./samples { change, event, patent_in, records_of, sale_on }
+import ./samples { change, date, event, patent_in, records_of, sale_on, usual_license }
 
 // Each bears 50 at the patent rate, and 20 at the know-how rate.
 fn yearly_sales() -> List<Sale> {
@@ -156,4 +157,80 @@ test "the paid years are added up by product and by country" {
   found = recalculate(records_of(sales, [narrowing])).markets
   expect found.map(m => "{m.product} {m.made_in} {m.sold_in} {m.billed} {m.overbilled()}")
     == ["probe CN DE 20.00 0.00", "probe US US 100.00 60.00", "sensor US US 50.00 0.00"]
+}
+
+fn sale_with_deduction(day: Str) -> Sale {
+  Sale { ..sale_on(day, 1_000_000), paid_to_others: 12_000 }
+}
+
+// Half of what's paid to others is deductible under the patent, which lapsed before the one sale.
+fn lapse_with_share(know_how_deductible_percent: Percent?) -> Records {
+  Records {
+    license: License { ..usual_license(), deductible_percent: 50, know_how_deductible_percent },
+    patents: [
+      Patent {
+        ..patent_in("US", [event("2018-01-01", :granted)]),
+        filed_on: date("2015-01-01"),
+        expires_on: date("2035-01-01"),
+      },
+    ],
+    changes: [change("US-1", "2026-01-01", :lapsed)],
+    sales: [sale_with_deduction("2026-06-30")],
+    paid_through: :year(2026),
+  }
+}
+
+// What the first sale was billed, what it now deducts and earns, and the statement's difference.
+fn outcome(records: Records) -> List<Amount> {
+  statement = recalculate(records)
+  line = statement.lines[0]
+  [line.billed(), line.after.charge.deduction, line.earned(), statement.overpaid]
+}
+
+test "a know-how share of 0 deducts nothing, and one that's left out is the patent's" {
+  expect outcome(lapse_with_share(0)) == [44_000, 0, 20_000, 24_000]
+  expect outcome(lapse_with_share(none)) == [44_000, 6000, 14_000, 30_000]
+}
+
+test "a smaller know-how share is rounded down to a cent" {
+  var records = lapse_with_share(25)
+  expect outcome(records) == [44_000, 3000, 17_000, 27_000]
+  records.sales[0].paid_to_others = 12_000.03
+  expect outcome(records) == [43_999.99, 3000, 17_000, 26_999.99]
+}
+
+test "a larger know-how share stops at the know-how floor" {
+  expect outcome(lapse_with_share(100)) == [44_000, 10_000, 10_000, 34_000]
+}
+
+test "a sale at the patent rate doesn't go by the know-how share" {
+  expect outcome(Records { ..lapse_with_share(0), changes: [] }) == [44_000, 6000, 44_000, 0]
+}
+
+test "a license may allow a deduction only at the know-how rate" {
+  license = License { ..usual_license(), know_how_deductible_percent: 25 }
+  expect outcome(Records { ..lapse_with_share(25), license }) == [50_000, 3000, 17_000, 33_000]
+}
+
+test "a late grant moves a sale to the patent's share" {
+  var records = lapse_with_share(0)
+  records.license.patent_terms.before_grant = :back_royalties
+  records.patents[0].history = []
+  records.changes = [change("US-1", "2026-09-01", :granted)]
+  expect outcome(records) == [20_000, 6000, 44_000, -24_000]
+  expect recalculate(records).arrears == 24_000
+}
+
+test "the know-how share applies to a part-paid year and to the schedule" {
+  var records = lapse_with_share(25)
+  records.license.payments = :quarterly
+  records.license.minimums = [Minimum { from_year: 2026, amount: 30_000 }]
+  records.sales = [sale_with_deduction("2026-03-31"), sale_with_deduction("2026-09-30")]
+  records.paid_through = :day(date("2026-06-30"))
+  statement = recalculate(records)
+  part = statement.part_paid_year else panic("2026 is part-paid")
+  expect part.paid_so_far == 44_000 and part.owed_so_far == 17_000 and part.overpaid == 27_000
+  expect statement.schedule.payments.map(p => "{p.bill.earned} {p.bill.due()} {p.bill.excess()}")
+    == ["17000.00 0.00 0.00", "0.00 0.00 10000.00"]
+  expect statement.schedule.unused == 10_000
 }

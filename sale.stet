@@ -67,15 +67,18 @@ pub fn Sale.price(self, rates: Rates, license: License, patents: [Patent]) -> Pr
   }
 
   // There's one royalty, which depends on whether any patent covers the sale and not on how many.
-  claim result.charge == charge(
-    @net_sales,
-    if result.basis is :patent { rates.patent } else { rates.know_how },
-    deductible(@paid_to_others, license.deductible_percent),
-  )
+  spec know_how_share = license.know_how_deductible_percent else license.deductible_percent
+  claim result.charge
+    == if result.basis is :patent {
+      charge(@net_sales, rates.patent, deductible(@paid_to_others, license.deductible_percent))
+    } else {
+      charge(@net_sales, rates.know_how, deductible(@paid_to_others, know_how_share))
+    }
 
   first = patents.first_where(patent => @is_covered_by(patent, license))
   basis: Basis = if first is none { :know_how } else { :patent }
   rate = if basis is :patent { rates.patent } else { rates.know_how }
-  allowed = deductible(@paid_to_others, license.deductible_percent)
+  share = if basis is :patent { license.deductible_percent } else { license.know_how_share() }
+  allowed = deductible(@paid_to_others, share)
   Price { basis, covered_by: first?.id, charge: charge(@net_sales, rate, allowed) }
 }

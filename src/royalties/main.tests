@@ -176,3 +176,27 @@ test "a mistake about periods is named, and nothing is printed" with scenarios {
     expect run.stderr.contains(mistake.message)
   })
 }
+
+fn with_know_how_share(share: Str) -> Text {
+  example.replace(`"minimums"`, "\"know_how_deductible_percent\": {share}, \"minimums\"")
+}
+
+// Sale 25-2 falls to the know-how rate, with 20,000 paid to others and 8,000 above its floor.
+test "the know-how share is read from the file" with scenarios {
+  (share, deduction) = each(("0", "0.00"), ("12.5", "2500.00"), ("100", "8000.00"))
+  with_tool(() => {
+    statement =
+      json.decode<Statement>(run_command("--json", input: with_know_how_share(share)).stdout)
+    expect "{statement.lines[3].after.charge.deduction}" == deduction
+  })
+}
+
+test "a know-how share below 0 or above 100 is refused" with scenarios {
+  share = each("-1", "100.01")
+  with_tool(() => {
+    run = run_command("", input: with_know_how_share(share))
+    expect run.exit_code == 1 and run.stdout == ""
+    expect run.stderr.contains("know_how_deductible_percent")
+    expect run.stderr.contains("must be 0 to 100")
+  })
+}
