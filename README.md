@@ -73,6 +73,10 @@ decimal places. A rate of 2.5 means 2.5%. A country is two capital letters, and 
 Start at any year, but enter all of the sales from then on, since a year's sales count toward its
 minimum together.
 
+Losing a patent never raises a royalty, even where the know-how share is the smaller. If a sale lost
+its cover to a lapse, a narrowing or a revocation, and that share would leave it bearing more than
+at the patent rate, it deducts just enough more to bear the same. NOTES.md has an example.
+
 ## After a payment
 
 First settle the statement, even if nothing more has been paid yet:

@@ -7,7 +7,7 @@ import ./money { Money, Percent }
 import ./patent { Terms }
 import ./period { Frequency, MinimumDue }
 
-// If know-how could cost more, losing a patent would raise the royalty.
+// If know-how had the higher rate or floor, losing a patent would raise the royalty.
 pub data Rates { patent: Rate, know_how: Rate }
   where know_how.percent <= patent.percent and know_how.floor <= patent.floor,
     "the know-how rate and floor can't be above the patent's"

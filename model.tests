@@ -61,6 +61,7 @@ data World {
   narrowing: Back,
   share: WholePercent,
   know_how_share: WholePercent?,
+  has_low_floors: Bool,  // Whether the patent's floors are as low as the know-how's.
   minimums: [FewCents; 5],
   first_month: FirstMonth,
   payments: Frequency,
@@ -74,11 +75,15 @@ data World {
 }
 
 // The rate and the floor, in tenths of a percent.
-table rate_of(product: Product, is_patented: Bool) -> (Int, Int) {
+table usual_rate(product: Product, is_patented: Bool) -> (Int, Int) {
   :probe  | true  => (55, 31)
   :probe  | false => (23, 10)
   :sensor | true  => (40, 15)
   :sensor | false => (15, 15)
+}
+
+fn World.rate_of(self, product: Product, is_patented: Bool) -> (Int, Int) {
+  (usual_rate(product, is_patented).0, usual_rate(product, is_patented and not @has_low_floors).1)
 }
 
 fn PatentSketch.granted(self) -> Int { @filed + (@grant?.0 else 0) }
@@ -129,7 +134,7 @@ fn World.span(self, patent: PatentSketch, product: Product, with_changes: Bool) 
   (if @before_grant == :know_how_rate { patent.granted() } else { patent.filed }, end)
 }
 
-fn World.royalty(self, sale: SaleSketch, with_changes: Bool) -> Int {
+fn World.is_patented(self, sale: SaleSketch, with_changes: Bool) -> Bool {
   var is_patented = false
   for patent in @patents {
     (first, end) = @span(patent, sale.product, with_changes)
@@ -144,7 +149,29 @@ fn World.royalty(self, sale: SaleSketch, with_changes: Bool) -> Int {
     }
   }
 
-  (rate, floor) = rate_of(sale.product, is_patented)
+  is_patented
+}
+
+fn World.without_losses(self) -> World {
+  var world = self
+  for edit patent in world.patents {
+    patent.dropped_before_grant = none
+    patent.losses = [none, none]
+  }
+
+  world
+}
+
+// A sale never bears more than it would if no patent had been lost.
+fn World.royalty(self, sale: SaleSketch, with_changes: Bool) -> Int {
+  min(
+    @royalty_at(sale, @is_patented(sale, with_changes)),
+    @royalty_at(sale, @without_losses().is_patented(sale, with_changes)),
+  )
+}
+
+fn World.royalty_at(self, sale: SaleSketch, is_patented: Bool) -> Int {
+  (rate, floor) = @rate_of(sale.product, is_patented)
   var royalty = (sale.net * rate + 500) / 1000
   share = if is_patented { @share } else { @know_how_share else @share }
   for _ in 0..sale.to_others * share / 100 {
@@ -245,8 +272,8 @@ fn reach_of(back: Back) -> Reach {
   }
 }
 
-fn library_rate(product: Product, is_patented: Bool) -> Rate {
-  (percent, floor) = rate_of(product, is_patented)
+fn World.library_rate(self, product: Product, is_patented: Bool) -> Rate {
+  (percent, floor) = @rate_of(product, is_patented)
   Rate { percent: FourPlaces.units(percent * 1000), floor: FourPlaces.units(floor * 1000) }
 }
 
@@ -254,7 +281,10 @@ fn World.license(self) -> License {
   License {
     products: Map.of(
       Product.all,
-      p => (copy p.name, Rates { patent: library_rate(p, true), know_how: library_rate(p, false) }),
+      p => (
+        copy p.name,
+        Rates { patent: @library_rate(p, true), know_how: @library_rate(p, false) },
+      ),
     ),
     deductible_percent: FourPlaces(@share),
     know_how_deductible_percent: @know_how_share.map(share => FourPlaces(share)),

@@ -142,6 +142,23 @@ pub fn Patent.covers(self, terms: Terms, product: Str, country: Str, day: Date) 
     and not @is_lost(terms, product, day)
 }
 
+// Whether it would use this patent, if that had never lapsed, narrowed or been revoked.
+pub fn Patent.would_cover(self, terms: Terms, product: Str, country: Str, day: Date) -> Bool {
+  claim result == @without_losses().covers(terms, product, country, day)
+
+  @country == country
+    and @filed_on <= day <= @expires_on
+    and @products.has(product)
+    and match terms.before_grant {
+      :know_how_rate | :patent_rate => @has_begun(terms, product, day)
+      :back_royalties => @history.any(event => event.status is :granted)
+    }
+}
+
+pub spec fn Patent.without_losses(self) -> Patent {
+  Patent { ..self, history: @history.filter(event => event.status is :granted) }
+}
+
 // Whether the license counts the patent or its application on a day in its term.
 pub spec fn Patent.counts_on(self, day: Date, before_grant: BeforeGrant, product: Str) -> Bool {
   match before_grant {

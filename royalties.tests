@@ -234,3 +234,51 @@ test "the know-how share applies to a part-paid year and to the schedule" {
     == ["17000.00 0.00 0.00", "0.00 0.00 10000.00"]
   expect statement.schedule.unused == 10_000
 }
+
+// The sale bears 10,000 under the patent, and would bear 20,000 by the know-how share alone.
+fn lapse_with_low_floor() -> Records {
+  var records = lapse_with_share(0)
+  records.license.products["probe"].patent.floor = 1
+  records.sales[0].paid_to_others = 80_000
+  records
+}
+
+test "a smaller know-how share doesn't let any kind of loss raise a royalty" {
+  var records = lapse_with_low_floor()
+  records.changes[0].status = each(Status.lapsed, :revoked, :narrowed_to_exclude(["probe"]))
+  expect outcome(records) == [10_000, 10_000, 10_000, 0]
+  expect recalculate(records).lines[0].after.basis == :know_how
+}
+
+test "a sale deducts more than the know-how share only as far as a loss would raise its royalty" {
+  var records = lapse_with_low_floor()
+  records.sales[0].paid_to_others = 59_999.98
+  expect outcome(records) == [20_000.01, 0, 20_000, 0.01]
+  records.sales[0].paid_to_others = 60_000
+  expect outcome(records) == [20_000, 0, 20_000, 0]
+  records.sales[0].paid_to_others = 60_000.02
+  expect outcome(records) == [19_999.99, 0.01, 19_999.99, 0]
+}
+
+test "a loss that's been settled into the history still raises no royalty" {
+  var records = lapse_with_low_floor()
+  records.patents = records.patents_now()
+  records.changes = []
+  expect outcome(records) == [10_000, 10_000, 10_000, 0]
+}
+
+test "a sale that lost no patent goes by the know-how share, even if the patent rate costs less" {
+  var abroad = lapse_with_low_floor(), expired = lapse_with_low_floor()
+  var never_granted = lapse_with_low_floor()
+  abroad.patents[0].country = "DE"
+  expired.patents[0].expires_on = date("2026-06-29")
+  never_granted.patents[0].history = []
+  expect outcome(each(abroad, expired, never_granted)) == [20_000, 0, 20_000, 0]
+}
+
+test "a late grant can lower a royalty" {
+  var records = lapse_with_low_floor()
+  records.patents[0].history = []
+  records.changes = [change("US-1", "2026-01-01", :granted)]
+  expect outcome(records) == [20_000, 40_000, 10_000, 10_000]
+}

@@ -3,7 +3,7 @@ pub module
 
 import time { Date }
 import ./charge { Charge, charge, deductible }
-import ./license { License, Rates }
+import ./license { License, Rates, Territory }
 import ./money { Money }
 import ./patent { Country, Patent }
 
@@ -33,9 +33,27 @@ pub fn Sale.is_covered_by(self, patent: Patent, license: License) -> Bool {
   claim if license.patents_count_where is :sold { result == is_sold }
 
   terms = license.patent_terms
-  where_made = patent.covers(terms, @product, @made_in, @made_on else @sold_on)
-  where_sold = patent.covers(terms, @product, @sold_in, @sold_on)
-  match license.patents_count_where {
+  @is_within(
+    license.patents_count_where,
+    (country, day) => patent.covers(terms, @product, country, day),
+  )
+}
+
+// Whether the patent would cover the sale but for its losses.
+fn Sale.would_be_covered_by(self, patent: Patent, license: License) -> Bool {
+  claim result == @is_covered_by(patent.without_losses(), license)
+
+  terms = license.patent_terms
+  @is_within(
+    license.patents_count_where,
+    (country, day) => patent.would_cover(terms, @product, country, day),
+  )
+}
+
+fn Sale.is_within(self, territory: Territory, covers: pure fn(Str, Date) -> Bool) -> Bool {
+  where_made = covers(@made_in, @made_on else @sold_on)
+  where_sold = covers(@sold_in, @sold_on)
+  match territory {
     :made_or_sold => where_made or where_sold
     :made => where_made
     :sold => where_sold
@@ -67,18 +85,39 @@ pub fn Sale.price(self, rates: Rates, license: License, patents: [Patent]) -> Pr
   }
 
   // There's one royalty, which depends on whether any patent covers the sale and not on how many.
+  // It goes by its own rate's share, unless losing a patent would then have raised it.
   spec know_how_share = license.know_how_deductible_percent else license.deductible_percent
-  claim result.charge
-    == if result.basis is :patent {
-      charge(@net_sales, rates.patent, deductible(@paid_to_others, license.deductible_percent))
-    } else {
-      charge(@net_sales, rates.know_how, deductible(@paid_to_others, know_how_share))
-    }
+  spec by_patent =
+    charge(@net_sales, rates.patent, deductible(@paid_to_others, license.deductible_percent))
+  spec by_know_how = charge(@net_sales, rates.know_how, deductible(@paid_to_others, know_how_share))
+  spec is_capped =
+    by_know_how.royalty > by_patent.royalty and @has_patent_but_for_losses(patents, license)
+  claim if result.basis is :patent { result.charge == by_patent }
+  claim if result.basis is :know_how and not is_capped { result.charge == by_know_how }
+  claim if result.basis is :know_how and is_capped {
+    result.charge.gross == by_know_how.gross and result.charge.royalty == by_patent.royalty
+  }
 
-  first = patents.first_where(patent => @is_covered_by(patent, license))
-  basis: Basis = if first is none { :know_how } else { :patent }
-  rate = if basis is :patent { rates.patent } else { rates.know_how }
-  share = if basis is :patent { license.deductible_percent } else { license.know_how_share() }
-  allowed = deductible(@paid_to_others, share)
-  Price { basis, covered_by: first?.id, charge: charge(@net_sales, rate, allowed) }
+  claim result.charge.royalty == result.charge.gross - result.charge.deduction
+
+  patented =
+    charge(@net_sales, rates.patent, deductible(@paid_to_others, license.deductible_percent))
+  if patents.first_where(patent => @is_covered_by(patent, license)) is some(first) {
+    return Price { basis: :patent, covered_by: first.id, charge: patented }
+  }
+
+  var unpatented =
+    charge(@net_sales, rates.know_how, deductible(@paid_to_others, license.know_how_share()))
+
+  // A smaller share can outweigh the lower rate, but losing a patent must never raise a royalty.
+  if unpatented.royalty > patented.royalty
+      and patents.any(patent => @would_be_covered_by(patent, license)) {
+    unpatented = charge(@net_sales, rates.know_how, unpatented.gross - patented.royalty)
+  }
+
+  Price { basis: :know_how, covered_by: none, charge: unpatented }
+}
+
+pub spec fn Sale.has_patent_but_for_losses(self, patents: [Patent], license: License) -> Bool {
+  any patent in patents { @is_covered_by(patent.without_losses(), license) }
 }
