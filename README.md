@@ -109,8 +109,11 @@ values and end with the statement, so they don't cover reading or printing.
 - A patent covers its own country, products and term, from where `before_grant` begins it until a
   loss of that product, and nothing else. Each kind of loss reaches back by its own term, to the
   day, and by default not at all.
-- A deduction is never more than the license's share, and never takes the rate below the floor, even
-  by a fraction of a cent. It's taken in full where the floor allows.
+- A deduction never takes the rate below that rate's floor, even by a fraction of a cent.
+- It's the license's share for the sale's rate, taken in full where the floor allows. It's more only
+  if a patent would cover the sale but for its losses, and the know-how share would leave a higher
+  royalty than the patent rate. The sale then bears just what it would at the patent rate.
+- With no `know_how_deductible_percent`, every sale goes by `deductible_percent`, with no exception.
 
 **Losses.** Take any records, with any grants and losses, and add one loss or several to their
 changes. If both sets of records give a statement:

@@ -1,6 +1,5 @@
 // What losses can do to a statement. This module has only proofs.
 import time { Date }
-import ./charge { a_lower_rate_never_costs_more, deductible }
 import ./license { License }
 import ./line { Line, line_for }
 import ./patent { Event, Patent, Terms, is_within_months }
@@ -146,14 +145,15 @@ pub proof fn a_fallen_patent_refunds_no_earlier_sale(records: Records, more: Rec
 }
 
 // When the changes are all losses, no sale's royalty is higher with them than without.
-pub proof fn losses_never_raise_a_royalty(records: Records, sale: Sale) {
+pub proof fn losses_never_raise_a_royalty(records: Records, now: List<Patent>, sale: Sale) {
+  require now == records.patents_now()
   require records.license.products.has(sale.product)
   require every change in records.changes { change.status is not :granted }
 
-  spec line = line_for(sale, records.license, records.patents, records.patents_now())
+  spec line = line_for(sale, records.license, records.patents, now)
   claim line.after.charge.royalty <= line.before.charge.royalty
 
-  weaker_patents_never_cost_more(sale, records.license, records.patents, records.patents_now())
+  weaker_patents_never_cost_more(sale, records.license, records.patents, now)
 }
 
 // Nor do they change a sale that came before them all, unless the license reaches back.
@@ -220,6 +220,46 @@ proof fn a_weaker_patent_covers_no_more(
   claim if sale.is_covered_by(weaker, license) { sale.is_covered_by(patent, license) }
 }
 
+proof fn a_patent_would_cover_the_same(
+  sale: Sale,
+  license: License,
+  patent: Patent,
+  weaker: Patent,
+) {
+  require is_weaker(weaker, patent)
+
+  claim sale.is_covered_by(weaker.without_losses(), license)
+    == sale.is_covered_by(patent.without_losses(), license)
+  claim if sale.is_covered_by(patent, license) {
+    sale.is_covered_by(patent.without_losses(), license)
+  }
+}
+
+proof fn losses_leave_what_would_be_covered(
+  sale: Sale,
+  license: License,
+  patents: [Patent],
+  weaker: [Patent],
+) {
+  require are_weaker(weaker, patents)
+
+  claim sale.has_patent_but_for_losses(weaker, license)
+    == sale.has_patent_but_for_losses(patents, license)
+  claim if (any patent in patents { sale.is_covered_by(patent, license) }) {
+    sale.has_patent_but_for_losses(weaker, license)
+  }
+
+  prove every at in 0..patents.size {
+    sale.is_covered_by(weaker[at].without_losses(), license)
+        == sale.is_covered_by(patents[at].without_losses(), license)
+      and if sale.is_covered_by(patents[at], license) {
+        sale.is_covered_by(patents[at].without_losses(), license)
+      }
+  } by {
+    a_patent_would_cover_the_same(sale, license, patents[at], weaker[at])
+  }
+}
+
 proof fn weaker_patents_never_cost_more(
   sale: Sale,
   license: License,
@@ -239,14 +279,7 @@ proof fn weaker_patents_never_cost_more(
     a_weaker_patent_covers_no_more(sale, license, patents[at], weaker[at])
   }
 
-  if license.products.get(sale.product) is some(rates) {
-    a_lower_rate_never_costs_more(
-      sale.net_sales,
-      rates.know_how,
-      rates.patent,
-      deductible(sale.paid_to_others, license.deductible_percent),
-    )
-  }
+  losses_leave_what_would_be_covered(sale, license, patents, weaker)
 }
 
 proof fn lower_royalties_add_up_to_less(year: Int, lines: [Line], lower: [Line]) {
@@ -296,4 +329,6 @@ proof fn a_spared_sale_costs_the_same(
   } by {
     a_spared_sale_keeps_its_cover(sale, license, patents[at], weaker[at])
   }
+
+  losses_leave_what_would_be_covered(sale, license, patents, weaker)
 }

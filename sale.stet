@@ -2,9 +2,9 @@
 pub module
 
 import time { Date }
-import ./charge { Charge, charge, deductible }
+import ./charge { Charge, a_lower_rate_never_costs_more, charge, deductible }
 import ./license { License, Rates, Territory }
-import ./money { Money }
+import ./money { Money, whole }
 import ./patent { Country, Patent }
 
 pub data Sale {
@@ -100,6 +100,28 @@ pub fn Sale.price(self, rates: Rates, license: License, patents: [Patent]) -> Pr
 
   claim result.charge.royalty == result.charge.gross - result.charge.deduction
 
+  // Whatever the shares, a deduction never leaves less than the floor of the sale's own rate.
+  spec rate = if result.basis is :patent { rates.patent } else { rates.know_how }
+  claim if result.charge.deduction > 0 {
+    result.charge.royalty.units * whole >= @net_sales.units * rate.floor.units
+  }
+
+  // Nor is it ever more than the larger share allows.
+  claim result.charge.deduction <= deductible(@paid_to_others, license.deductible_percent)
+    or result.charge.deduction <= deductible(@paid_to_others, know_how_share)
+
+  // A license with no share for know-how has the one share at both rates, with no exception.
+  claim if license.know_how_deductible_percent is none {
+    result.charge
+      == charge(@net_sales, rate, deductible(@paid_to_others, license.deductible_percent))
+  }
+
+  proof a_lower_rate_never_costs_more(
+    @net_sales,
+    rates.know_how,
+    rates.patent,
+    deductible(@paid_to_others, license.deductible_percent),
+  )
   patented =
     charge(@net_sales, rates.patent, deductible(@paid_to_others, license.deductible_percent))
   if patents.first_where(patent => @is_covered_by(patent, license)) is some(first) {
