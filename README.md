@@ -170,4 +170,5 @@ that no two minimums begin in the same year, and that a bill's royalties so far 
 - That the records which are entered after a payment are accepted.
 
 The tests also compare the amounts with a separate plain model on generated licenses, and run
-200,000 sales under 200 patents through the built command, by the year and by the quarter.
+200,000 sales under 200 patents through the built command, by the year, by the quarter and with a
+separate share for know-how.

@@ -18,15 +18,16 @@ patents = [
 ]
 sales = [
     {"id": f"S{n}", "product": PRODUCTS[n // 7 % 20], "made_in": COUNTRIES[n // 3 % 10],
-     "sold_in": COUNTRIES[n // 11 % 10], "sold_on": f"{2010 + n % 20}-06-01", "net_sales": 100}
+     "sold_in": COUNTRIES[n // 11 % 10], "sold_on": f"{2010 + n % 20}-06-01", "net_sales": 100,
+     "paid_to_others": 8}
     for n in range(SALES)
 ]
 
 
-def report_for(payments, paid_through):
+def report_for(paid_through, rates=RATES, **terms):
     with tempfile.NamedTemporaryFile("w") as file:
         json.dump({
-            "license": {"products": {product: RATES for product in PRODUCTS}, "payments": payments},
+            "license": {"products": {product: rates for product in PRODUCTS}, **terms},
             "patents": patents,
             "changes": [{"patent": p["id"], "on": "2020-01-01", "status": "lapsed"}
                         for p in patents],
@@ -39,13 +40,19 @@ def report_for(payments, paid_through):
 
 
 # A quarter of the sales were overbilled by 3 each, and another quarter will each earn 2.
-report = report_for("yearly", 2024)
+report = report_for(2024, payments="yearly")
 assert f"Difference: {SALES // 4 * 3:,}.00 overpaid\n" in report
 assert report.endswith(f"Unused credit: {SALES // 4:,}.00\n")
 assert report.count("(know-how)") == SALES // 2
 
 # By the quarter, 2024's share of the difference is an excess instead, and as much credit is left.
-report = report_for("quarterly", "2024-06-30")
+report = report_for("2024-06-30", payments="quarterly")
 assert f"Difference: {SALES // 5 * 3:,}.00 overpaid\n" in report
 assert f"2024 so far: {SALES // 20 * 3:,}.00 overpaid\n" in report
 assert report.endswith(f"Unused credit: {SALES // 4:,}.00\n")
+
+# Deducting half of the 8 leaves 1 under a patent. The lapses mustn't raise that to know-how's 2.
+low_floor = {**RATES, "patent": {"percent": 5, "floor": 1}}
+report = report_for(2024, low_floor, deductible_percent=50, know_how_deductible_percent=0)
+assert "Difference: none\n" in report
+assert report.count("(know-how)") == SALES // 2
