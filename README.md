@@ -56,7 +56,7 @@ decimal places. A rate of 2.5 means 2.5%. A country is two capital letters, and 
 |-|-|-|
 | `license.products` | Each product's `patent` and `know_how` rates, each with a `percent` and a `floor` | |
 | `license.deductible_percent` | How much of the royalties paid to others may be deducted | 0 |
-| `license.know_how_deductible_percent` | The same for a sale at the know-how rate, from 0 to 100. It may be below or above `deductible_percent`, and 0 means that nothing is deducted | `deductible_percent` |
+| `license.know_how_deductible_percent` | The same for a sale at the know-how rate, from 0 to 100. It may be below or above `deductible_percent`, and 0 means that nothing is deducted, with the one exception below | `deductible_percent` |
 | `license.minimums` | Each annual minimum's `amount`, which stands `from_year` until the next | none |
 | `license.patents_count_where` | Where a patent has to be in force: `"made"`, `"sold"` or `"made_or_sold"` | either |
 | `license.patent_terms.before_grant` | An application bears the `"know_how_rate"`, the `"patent_rate"`, or `"back_royalties"` to its filing once it's granted | know-how |
@@ -73,9 +73,14 @@ decimal places. A rate of 2.5 means 2.5%. A country is two capital letters, and 
 Start at any year, but enter all of the sales from then on, since a year's sales count toward its
 minimum together.
 
-Losing a patent never raises a royalty, even where the know-how share is the smaller. If a sale lost
-its cover to a lapse, a narrowing or a revocation, and that share would leave it bearing more than
-at the patent rate, it deducts just enough more to bear the same. NOTES.md has an example.
+A *loss* is a lapse, a narrowing or a revocation, and it never raises a royalty. So a sale that a
+patent would cover but for a loss never bears more than it would at the patent rate. If the know-how
+share would leave it higher, even a share of 0, it deducts just enough more to bear the same.
+NOTES.md has an example. This goes for an old loss in a patent's history too, and for a product that
+was narrowed out before the grant and so was never covered.
+
+An expiry isn't a loss. Where the know-how share is the smaller, a sale can bear more once its
+patent has expired, and less once one is granted.
 
 ## After a payment
 
@@ -110,13 +115,13 @@ values and end with the statement, so they don't cover reading or printing.
   loss of that product, and nothing else. Each kind of loss reaches back by its own term, to the
   day, and by default not at all.
 - A deduction never takes the rate below that rate's floor, even by a fraction of a cent.
-- It's the license's share for the sale's rate, taken in full where the floor allows. It's more only
-  if a patent would cover the sale but for its losses, and the know-how share would leave a higher
-  royalty than the patent rate. The sale then bears just what it would at the patent rate.
+- A sale deducts the license's share for its rate, in full where the floor allows. The one exception
+  is a sale that a patent would cover but for a loss. If the know-how share would leave it bearing
+  more than at the patent rate, it bears just what it would at the patent rate.
 - With no `know_how_deductible_percent`, every sale goes by `deductible_percent`, with no exception.
 
-**Losses.** Take any records, with any grants and losses, and add one loss or several to their
-changes. If both sets of records give a statement:
+**Losses.** Take any records, and add one or more lapses, narrowings or revocations to their
+changes. If the records give a statement both before and after:
 - No sale's royalty goes up, nor does any paid year's due, and the difference never moves against
   the manufacturer.
 - A sale's line stays the same unless a new loss is of its product, in a country where it was made
@@ -138,11 +143,13 @@ changes. If both sets of records give a statement:
   period's bill is what its year owes so far less what's been paid for it, and never below zero.
 - A bill is met in cash until its year's payments reach the minimum, then from credit while it
   lasts, and then in cash again. No credit is lost or used twice, including any excess.
-- Each year's cash and credit, with what was already paid and less any excess, come to its royalties
-  or its minimum, whichever is more. Without the credit, they still reach the minimum. All of
-  `paid_so_far` counts toward that, since the records don't say how much of it was cash.
+- Each year costs its royalties or its minimum, whichever is more. That cost is its cash and credit,
+  plus what was already paid, less any excess.
+- Credit never takes a year's cash below its minimum. All of `paid_so_far` counts as cash here,
+  since the records don't say how much of it was credit.
 - Settle a statement, make any number of its payments in order, and enter them as "After a payment"
-  says. If those records give a statement, it has no difference, and just the remaining payments.
+  says, changing nothing else. If those records give a statement, it has no difference, and just
+  the remaining payments. Nothing checks that you followed those steps.
 
 **Refusals**
 - `recalculate` fails with a `Problem` exactly when the records contradict themselves in one of the
@@ -157,6 +164,7 @@ The proofs rely on these, which are checked as each value is read or built: the 
 and rates, that a floor isn't above its rate, that know-how costs no more than a patent, that goods
 are made before they're sold, that a patent is filed before it expires, the form of a country code,
 that no two minimums begin in the same year, and that a bill's royalties so far fit in an amount.
+A file that breaks one is refused. A program that builds such a value itself panics at that line.
 
 ## What's only tested
 
