@@ -56,3 +56,50 @@ earns 14,000 after a lapse.
 6. **Should an excess be set against arrears?** Take a quarterly license with back royalties, a
    grant on 2026-07-01 in place of the lapse, and a second such sale in 2025. With `paid_through`
    2026-06-30 and `paid_so_far` 100,000, the manufacturer owes 30,000 while 56,000 goes unused.
+
+## 2027-01-09, a second review, at 779dba8
+
+**No bug found.** This looked where the review above didn't.
+
+### What was tried
+- 3,000 generated licenses, each followed through four years by README.md's "After a payment", with
+  news of its patents arriving late and out of order. The cash and arrears, less the credit left,
+  always came to what the license would have cost had everything been known from the start. No
+  year's cash fell below its minimum.
+- The printed report. In those 21,000 statements, its amounts matched the JSON's. Wide and accented
+  ids line up, and a line break in an id can't forge a line of the report.
+- 2,000 more licenses gave the same summary with their lists shuffled, and with every patent
+  doubled. Without the newer terms, they gave the same report as builds from before the know-how
+  share and from before periods. A caller read back a statement that the oldest build wrote.
+- About 40 odd forms of `paid_through`, a status and a reach, and the command with links, a folder,
+  odd file names, a slow pipe, closed streams and wrong options. Each was read as written or refused.
+- Size: 3,000,000 sales take 6 s and 2 GB, or 11 s and 4.5 GB with `--json`. 20,000 patents with a
+  change each, or sales in years 1 and 9999, take under a second. Long product lists are slow even
+  with few patents: 200,000 sales under 3 patents of 100,000 products each take 51 s.
+
+### For the owner to decide
+The six questions above are still open. These also follow NOTES.md, but could cost money with no
+warning. Each starts from the ticket's first case with the share left out, where the sale was billed
+44,000 and earns 14,000 after a lapse, for a credit of 30,000.
+
+7. **Should restoring a patent take back its credit?** Settle that statement, and then let the
+   patent be restored with no gap. NOTES.md says to remove the lapse. That gives "Difference: none",
+   and the manufacturer keeps the 30,000, though the sale earns 44,000 again. The credit is taken
+   back only if the office also enters `billed` as 14,000, and nothing tells it to.
+8. **How should a restoration with a gap be entered?** NOTES.md says to enter the rest of the term
+   as another patent. Give the license back royalties, and enter that patent with the real filing
+   date and a grant on 2026-10-01, as a change. It covers the gap too, so the credit of 30,000
+   disappears. The credit stays if `filed_on` is the day of the restoration, which NOTES.md doesn't
+   say.
+9. **Should a sale that's reported late count as paid for?** Add a second such sale in 2026, which
+   was never billed. The credit doubles to 60,000, where it should fall to 16,000. If it's added
+   after settling, there's no difference, and its 14,000 is never collected. Entering `billed` as 0
+   gives the right answer, but README.md doesn't say that a late sale needs it.
+10. **Should a lapse after a revocation be refused?** Let a lapse reach back 12 months, and a
+    revocation not at all. In place of the lapse, revoke the patent on 2026-08-01, which rightly
+    gives no difference. Adding a lapse on 2026-10-01, as when the dead patent's fee goes unpaid,
+    gives a credit of 30,000. This is like the lapse after an expiry, but NOTES.md warns only of that.
+11. **Should the schedule show a minimum that's due in a year with no sales yet?** Make the license
+    quarterly, with a minimum of 10,000 from 2027 that's due at the first payment. The report says
+    "Payments to come: no sales", though 10,000 is due on 2027-03-31. The bill appears once any sale
+    is entered for 2027, even one of 0.
