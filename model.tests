@@ -6,6 +6,7 @@ import ./charge { Rate }
 import ./credit { Payment }
 import ./license { License, Minimum, Rates, Territory }
 import ./money { Amount, FourPlaces }
+import ./office { settled }
 import ./patent { BeforeGrant, Event, Patent, Reach, ReachBack, Status, Terms }
 import ./period { Frequency, MinimumDue }
 import ./records { Change, Records }
@@ -424,19 +425,6 @@ test "the statement agrees with the model" (world: World) {
   rows = world.rows(max(balance, 0))
   expect statement.schedule.payments.map(row_of) == rows
   expect statement.schedule.unused.units == (rows.last()?.1[6] else max(balance, 0))
-}
-
-// The records for next time, as README.md says to enter them.
-fn settled(records: Records) -> Records {
-  statement = recalculate(records)
-  Records {
-    ..records,
-    patents: records.patents_now(),
-    changes: [],
-    sales: records.sales.map(sale => Sale { ..sale, billed: none }),
-    earlier_credit: statement.credit,
-    paid_so_far: statement.part_paid_year?.paid_so_far,
-  }
 }
 
 test "a statement that's settled as README.md says gives no difference next time" (world: World) {

@@ -1,8 +1,10 @@
 import ./license { Minimum }
-import ./money { Percent }
 import ./patent { Patent, ReachBack, Status }
 import ./sale { Sale }
-import ./samples { change, date, event, patent_in, records_of, sale_on, usual_license }
+import ./samples {
+  change, date, event, lapse_with_share, patent_in, records_of, sale_on, sale_with_deduction,
+  usual_license,
+}
 
 // Each bears 50 at the patent rate, and 20 at the know-how rate.
 fn yearly_sales() -> List<Sale> {
@@ -157,27 +159,6 @@ test "the paid years are added up by product and by country" {
   found = recalculate(records_of(sales, [narrowing])).markets
   expect found.map(m => "{m.product} {m.made_in} {m.sold_in} {m.billed} {m.overbilled()}")
     == ["probe CN DE 20.00 0.00", "probe US US 100.00 60.00", "sensor US US 50.00 0.00"]
-}
-
-fn sale_with_deduction(day: Str) -> Sale {
-  Sale { ..sale_on(day, 1_000_000), paid_to_others: 12_000 }
-}
-
-// Half of what's paid to others is deductible under the patent, which lapsed before the one sale.
-fn lapse_with_share(know_how_deductible_percent: Percent?) -> Records {
-  Records {
-    license: License { ..usual_license(), deductible_percent: 50, know_how_deductible_percent },
-    patents: [
-      Patent {
-        ..patent_in("US", [event("2018-01-01", :granted)]),
-        filed_on: date("2015-01-01"),
-        expires_on: date("2035-01-01"),
-      },
-    ],
-    changes: [change("US-1", "2026-01-01", :lapsed)],
-    sales: [sale_with_deduction("2026-06-30")],
-    paid_through: :year(2026),
-  }
 }
 
 // What the first sale was billed, what it now deducts and earns, and the statement's difference.

@@ -2,7 +2,7 @@
 import time { Date }
 import ./charge { Rate }
 import ./license { License, Minimum, Rates }
-import ./money { Money }
+import ./money { Money, Percent }
 import ./patent { Country, Event, Patent, Status }
 import ./records { Change, Records }
 import ./sale { Sale }
@@ -84,5 +84,26 @@ pub fn lapse_in_mid_year() -> Records {
     changes: [change("US-1", "2026-01-01", :lapsed)],
     sales: quarterly_sales(2026) + quarterly_sales(2027, 1_500_000),
     paid_through: :day(date("2026-06-30")),
+  }
+}
+
+pub fn sale_with_deduction(day: Str) -> Sale {
+  Sale { ..sale_on(day, 1_000_000), paid_to_others: 12_000 }
+}
+
+// Half of what's paid to others is deductible under the patent, which lapsed before the one sale.
+pub fn lapse_with_share(know_how_deductible_percent: Percent?) -> Records {
+  Records {
+    license: License { ..usual_license(), deductible_percent: 50, know_how_deductible_percent },
+    patents: [
+      Patent {
+        ..patent_in("US", [event("2018-01-01", :granted)]),
+        filed_on: date("2015-01-01"),
+        expires_on: date("2035-01-01"),
+      },
+    ],
+    changes: [change("US-1", "2026-01-01", :lapsed)],
+    sales: [sale_with_deduction("2026-06-30")],
+    paid_through: :year(2026),
   }
 }
