@@ -6,7 +6,7 @@ import ./charge { Rate }
 import ./credit { Payment }
 import ./license { License, Minimum, Rates, Territory }
 import ./money { Amount, FourPlaces }
-import ./office { settled }
+import ./office { after_paying, settled, with_late_sale }
 import ./patent { BeforeGrant, Event, Patent, Reach, ReachBack, Status, Terms }
 import ./period { Frequency, MinimumDue }
 import ./records { Change, Records }
@@ -440,15 +440,76 @@ test "after any payment that's entered as README.md says, the rest stay the same
   var records = settled(world.records())
   expect recalculate(records).schedule == schedule
   for at, payment in schedule.payments {
-    records.paid_through = :day(payment.bill.ends_on())
-    records.earlier_credit = payment.credit_left
-    records.paid_so_far = if payment.bill.last_month < 12 {
-      payment.bill.paid_so_far()
-    } else {
-      none
-    }
-
+    records = after_paying(records, payment)
     later = recalculate(records).schedule
     expect later.payments == schedule.payments[at + 1..] and later.unused == schedule.unused
   }
+}
+
+// What follows runs a license to its end, with news that comes late, and counts the money.
+
+// `spent` is all that the manufacturer has handed over, in cents.
+data Books { records: Records, spent: Int }
+
+fn World.books(self) -> Books {
+  var spent = @already_paid(@paid_years) - (@earlier_credit else 0)
+  for year in 0..@paid_years { spent += @owed(year, 12, false) }
+  Books { records: @records(), spent }
+}
+
+// How many payments are made before the next news, if the statement is settled by then.
+type Progress = PaymentCount?
+type PaymentCount = Int where 0 <= it <= 6
+
+fn Books.advance(edit self, progress: Int?) {
+  count = progress else return
+  statement = recalculate(@records)
+  @spent += statement.arrears.units
+  @records = settled(@records)
+  for row in statement.schedule.payments.first_items(count) {
+    @spent += row.cash.units
+    @records = after_paying(@records, row)
+  }
+}
+
+// What's been handed over once everything is paid, less the credit that's left.
+fn Books.final_cost(self) -> Int {
+  var books = self
+  books.advance(recalculate(@records).schedule.payments.size)
+  books.spent - books.records.earlier_credit.units
+}
+
+// What the license costs if each sale's royalty is known from the start.
+fn World.cost(self, royalty: fn(SaleSketch) -> Int) -> Int {
+  var cost = 0
+  for year in 0..6 {
+    has_paid = year * 12 < @paid_years * 12 + @paid_months()
+    if has_paid or @sales.any(sale => sale.sold / 3 >= year) {
+      cost += max(@sales.filter(sale => sale.sold / 3 == year).sum(royalty), @minimum(year))
+    }
+  }
+
+  cost
+}
+
+test "sales that are reported late cost what they would have from the start" (
+  world: World,
+  waits: [Progress; 3],
+) {
+  // The first sales are the late ones, so nothing was paid for them.
+  var reported = world
+  for edit sale in reported.sales[..waits.size] {
+    sale = SaleSketch { ..sale, net: 0, billed: none }
+  }
+
+  var books = reported.books()
+  books.records.sales.remove_range(0, waits.size)
+
+  sales = world.records().sales
+  for at, wait in waits {
+    books.advance(wait)
+    books.records = with_late_sale(books.records, Sale { ..sales[at], billed: none })
+  }
+
+  expect books.final_cost() == world.cost(sale => world.royalty(sale, true))
 }

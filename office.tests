@@ -1,4 +1,5 @@
 // The steps that README.md gives the office, and what comes of following them.
+import ./credit { Payment }
 import ./money { Amount }
 import ./records { Records }
 import ./royalties { recalculate }
@@ -15,6 +16,16 @@ pub fn settled(records: Records) -> Records {
     sales: records.sales.map(sale => Sale { ..sale, billed: none }),
     earlier_credit: statement.credit,
     paid_so_far: statement.part_paid_year?.paid_so_far,
+  }
+}
+
+// Settled records, once the schedule has been paid up to and including this row.
+pub fn after_paying(records: Records, row: Payment) -> Records {
+  Records {
+    ..records,
+    paid_through: :day(row.bill.ends_on()),
+    earlier_credit: row.credit_left,
+    paid_so_far: if row.bill.last_month < 12 { row.bill.paid_so_far() } else { none },
   }
 }
 
