@@ -21,6 +21,8 @@
    paid and less any excess, come to its royalties or its minimum, whichever is more.
 9. If a statement is settled, some of its payments are made and `paid_through` moves on as
    README.md says, the remaining payments stay the same.
+10. If a late sale is entered as README.md says, the license costs in the end what it would have
+    cost had that been known from the start.
 
 ## Other rules
 

@@ -65,7 +65,7 @@ decimal places. A rate of 2.5 means 2.5%. A country is two capital letters, and 
 | `license.minimum_due` | Whether a year's minimum is due at its `"last_payment"` or its `"first_payment"` | last |
 | `patents` | Each has an `id`, a `country`, `products`, `filed_on` and `expires_on`. Its `history` lists the `on` and `status` of what past billing already allowed for, such as its grant | none |
 | `changes` | What past billing didn't allow for. Each has a `patent`, `on` and a `status`: `"granted"`, `"lapsed"`, `"revoked"` or `{"narrowed_to_exclude": ["probe"]}` | none |
-| `sales` | Each has an `id`, a `product`, `made_in`, `sold_in`, `sold_on` and `net_sales`. It may have `made_on`, `paid_to_others`, and `billed`, the royalty that was really billed | |
+| `sales` | Each has an `id`, a `product`, `made_in`, `sold_in`, `sold_on` and `net_sales`. It may have `made_on`, `paid_to_others`, and `billed`, the royalty that was really billed, which is 0 for [a late sale](#a-sale-thats-reported-late) | |
 | `paid_through` | The last year that's been paid for, such as 2026, or the last day of the last such period, such as `"2026-06-30"`. Later sales, real or forecast, make the schedule | |
 | `earlier_credit` | Credit from an earlier statement that's still on hand after paying for `paid_through` | 0 |
 | `paid_so_far` | Only if `paid_through` leaves a year part-paid: the total paid for that year, by cash or credit | what its paid periods were billed, with any minimum that was due |
@@ -100,6 +100,17 @@ Then, after any of its schedule's payments, even one of 0.00, go by the last row
 
 The remaining payments then stay the same. If a period's real sales differ from their forecast,
 enter them and recalculate before it's paid.
+
+## A sale that's reported late
+
+The records can't show that a sale was never billed. **Every sale through `paid_through` counts as
+billed and paid for,** at its royalty before the changes, unless its `billed` says otherwise.
+
+So enter a late sale on its real `sold_on`, with `"billed": 0`, and leave `paid_so_far` and
+`earlier_credit` as they are. The next statement charges for it, and you settle that as usual. A
+sale after `paid_through` takes no `billed`, since the schedule bills it. If it's from before the
+year that your records start at, also enter the other sales from its year on, with what they were
+billed.
 
 ## What's proved
 

@@ -452,7 +452,7 @@ test "after any payment that's entered as README.md says, the rest stay the same
 data Books { records: Records, spent: Int }
 
 fn World.books(self) -> Books {
-  var spent = @already_paid(@paid_years) - (@earlier_credit else 0)
+  var spent = @already_paid(@paid_years) + (@earlier_credit else 0)
   for year in 0..@paid_years { spent += @owed(year, 12, false) }
   Books { records: @records(), spent }
 }

@@ -30,7 +30,9 @@ pub fn after_paying(records: Records, row: Payment) -> Records {
 }
 
 pub fn with_late_sale(records: Records, sale: Sale) -> Records {
-  Records { ..records, sales: records.sales + [sale] }
+  is_in_paid_period = sale.sold_on <= records.paid_through.last_day()
+  late = Sale { ..sale, billed: if is_in_paid_period { 0 } else { none } }
+  Records { ..records, sales: records.sales + [late] }
 }
 
 // The difference, the credit, and what's owed to the university.
