@@ -1,10 +1,12 @@
 // The steps that README.md gives the office, and what comes of following them.
+import time { Date }
 import ./credit { Payment }
 import ./money { Amount }
-import ./records { Records }
+import ./patent { BeforeGrant, Patent }
+import ./records { Change, Records }
 import ./royalties { recalculate }
 import ./sale { Sale }
-import ./samples { lapse_with_share, sale_with_deduction }
+import ./samples { date, lapse_with_share, sale_with_deduction }
 
 // The records for next time, as README.md says to enter them.
 pub fn settled(records: Records) -> Records {
@@ -35,6 +37,24 @@ pub fn with_late_sale(records: Records, sale: Sale) -> Records {
   Records { ..records, sales: records.sales + [late] }
 }
 
+// The records once their first patent is restored with no gap.
+pub fn restored(records: Records) -> Records {
+  var next = records
+  next.patents[0].history.retain(event => event.status is not :lapsed)
+  next.changes.retain(
+    change => change.patent != records.patents[0].id or change.status is not :lapsed
+  )
+  next
+}
+
+// The same, where it's back in force only from `day`.
+pub fn restored_on(records: Records, day: Date) -> Records {
+  var next = records
+  next.patents.push(Patent { ..records.patents[0], id: "restored", history: [] })
+  next.changes.push(Change { patent: "restored", on: day, status: :granted })
+  next
+}
+
 // The difference, the credit, and what's owed to the university.
 fn balance(records: Records) -> List<Amount> {
   statement = recalculate(records)
@@ -47,4 +67,18 @@ test "a sale that's reported late is charged for, before or after the statement 
   expect balance(with_late_sale(records, late)) == [16_000, 16_000, 0]
   expect settled(records).earlier_credit == 30_000
   expect balance(with_late_sale(settled(records), late)) == [-14_000, 16_000, 0]
+}
+
+test "a restoration with no gap takes the credit back, even once it's been used" {
+  var records = restored(settled(lapse_with_share(none)))
+  expect balance(records) == [-30_000, 0, 0]
+  records.earlier_credit = 0
+  expect balance(records) == [-30_000, 0, 30_000]
+}
+
+test "a restoration with a gap takes back the credit only on the sales after the gap" {
+  var records = lapse_with_share(none)
+  records.license.patent_terms.before_grant = each(BeforeGrant.all)
+  records.sales.push(sale_with_deduction("2026-10-01"))
+  expect balance(restored_on(settled(records), date("2026-10-01"))) == [-30_000, 30_000, 0]
 }
