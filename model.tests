@@ -6,7 +6,7 @@ import ./charge { Rate }
 import ./credit { Payment }
 import ./license { License, Minimum, Rates, Territory }
 import ./money { Amount, FourPlaces }
-import ./office { after_paying, settled, with_late_sale }
+import ./office { after_paying, restored, restored_on, settled, with_late_sale }
 import ./patent { BeforeGrant, Event, Patent, Reach, ReachBack, Status, Terms }
 import ./period { Frequency, MinimumDue }
 import ./records { Change, Records }
@@ -135,10 +135,12 @@ fn World.span(self, patent: PatentSketch, product: Product, with_changes: Bool) 
   (if @before_grant == :know_how_rate { patent.granted() } else { patent.filed }, end)
 }
 
-fn World.is_patented(self, sale: SaleSketch, with_changes: Bool) -> Bool {
+// No patent counts before the day `from`.
+fn World.is_patented(self, sale: SaleSketch, with_changes: Bool, from: Int = 0) -> Bool {
   var is_patented = false
   for patent in @patents {
-    (first, end) = @span(patent, sale.product, with_changes)
+    (begun, end) = @span(patent, sale.product, with_changes)
+    first = max(begun, from)
     if @territory != :sold
         and patent.place == sale.made_in
         and first <= sale.sold - sale.stored < end {
@@ -163,10 +165,14 @@ fn World.without_losses(self) -> World {
   world
 }
 
-// A sale never bears more than it would if no patent had been lost.
 fn World.royalty(self, sale: SaleSketch, with_changes: Bool) -> Int {
+  @capped_royalty(sale, @is_patented(sale, with_changes), with_changes)
+}
+
+// A sale never bears more than it would if no patent had been lost.
+fn World.capped_royalty(self, sale: SaleSketch, is_patented: Bool, with_changes: Bool) -> Int {
   min(
-    @royalty_at(sale, @is_patented(sale, with_changes)),
+    @royalty_at(sale, is_patented),
     @royalty_at(sale, @without_losses().is_patented(sale, with_changes)),
   )
 }
@@ -512,4 +518,35 @@ test "sales that are reported late cost what they would have from the start" (
   }
 
   expect books.final_cost() == world.cost(sale => world.royalty(sale, true))
+}
+
+test "a patent that's restored costs what it would have from the start" (
+  drawn: World,
+  lapse: (Gap, Bool),
+  gap: Gap,
+  wait: Progress,
+) {
+  // The first patent lapses, and is restored `gap` days after the last day that's given for that.
+  var world = drawn, unlapsed = drawn, lapsed_on = 0
+  world.patents[0].losses[0] = Loss { kind: :lapse, after_grant: lapse.0, is_new: lapse.1 }
+  for at, slot in world.patents[0].losses {
+    if slot is some(loss) and loss.kind is :lapse {
+      lapsed_on = max(lapsed_on, world.patents[0].granted() + loss.after_grant)
+      unlapsed.patents[0].losses[at] = none
+    }
+  }
+
+  var books = world.books()
+  books.advance(wait)
+  if gap == 0 {
+    books.records = restored(books.records)
+    expect books.final_cost() == world.cost(sale => unlapsed.royalty(sale, true))
+  } else {
+    day = lapsed_on + gap
+    books.records = restored_on(books.records, world.date_of(day))
+    expect books.final_cost() == world.cost(sale => {
+      is_patented = world.is_patented(sale, true) or unlapsed.is_patented(sale, true, from: day)
+      world.capped_royalty(sale, is_patented, true)
+    })
+  }
 }
