@@ -21,8 +21,8 @@
    paid and less any excess, come to its royalties or its minimum, whichever is more.
 9. If a statement is settled, some of its payments are made and `paid_through` moves on as
    README.md says, the remaining payments stay the same.
-10. If a late sale is entered as README.md says, the license costs in the end what it would have
-    cost had that been known from the start.
+10. If a late sale or a restoration is entered as README.md says, the license costs in the end what
+    it would have cost had that been known from the start.
 
 ## Other rules
 
@@ -35,6 +35,7 @@
 - A change counts as soon as it's entered. A grant dated 2099 makes back royalties owed now.
 - A lapse after the expiry is accepted, and reaches back like any other, so don't enter an expiry
   as one.
+- A lapse that's restored with a gap is still a loss, and reaches back like any other.
 - A status applies from the start of its day, and a patent covers the day that it expires.
 - On the day of a grant, a narrowing comes before it, and a lapse or a revocation after it.
 - Making is judged on the day the goods were made, so stock made before a lapse is still covered.
@@ -90,8 +91,6 @@
   a royalty.
 - Net sales can't be negative, so returns are taken off the sale that they belong to.
 - Country codes are only compared with each other, so UK isn't GB, and EP isn't DE.
-- A patent can't be restored. Remove the lapse if the restoration left no gap, and otherwise enter
-  the rest of its term as another patent.
 - Records are refused for an unknown field, a repeated id, a product that the license doesn't list,
   a change to an unknown patent or before its filing, a narrowing of a product that wasn't covered,
   a second grant or one after a lapse or revocation, a `paid_through` that ends none of the

@@ -112,6 +112,29 @@ sale after `paid_through` takes no `billed`, since the schedule bills it. If it'
 year that your records start at, also enter the other sales from its year on, with what they were
 billed.
 
+## A patent that's restored
+
+No status restores a patent, so you edit its entry. Past billing is worked out from the histories,
+so editing one would change what the sales seem to have been billed, unless you enter that first.
+
+1. **Before you touch the patent,** run the records with `--sales`. Give every sale through
+   `paid_through` its amount in the "Billed" column as its `billed`, even one from before the lapse.
+2. If the restoration left no gap, remove the lapse from the patent's history or from `changes`,
+   along with any entry that corrected its day.
+3. If it left a gap, keep the lapse, and enter the rest of the term, if there is any, as another
+   patent. It has a new id, and the same country, products and expiry. Its `filed_on` is the day of
+   the restoration, and not the real filing. Its history has the patent's grant, narrowings and
+   revocation, with any that came before the restoration dated on that day.
+4. Recalculate, with `paid_so_far` and `earlier_credit` as they were, and settle that statement as
+   usual. It takes back any credit that no longer stands.
+
+After a gap, enter later news for both entries, dated in the same way. But a lapse or a grant that
+comes after the restoration goes on the new entry alone. Under back royalties, such a grant also
+reaches the time before the gap. So give the old entry a grant on the day of its lapse, and use that
+day there for any narrowing between the lapse and the real grant.
+
+Take step 1, too, before you correct anything else in a patent that past billing went by.
+
 ## What's proved
 
 These hold for every statement that `recalculate` returns. The proofs begin with the records as

@@ -2,11 +2,11 @@
 import time { Date }
 import ./credit { Payment }
 import ./money { Amount }
-import ./patent { BeforeGrant, Patent }
-import ./records { Change, Records }
+import ./patent { BeforeGrant, Event, Patent }
+import ./records { Records }
 import ./royalties { recalculate }
 import ./sale { Sale }
-import ./samples { date, lapse_with_share, sale_with_deduction }
+import ./samples { change, date, lapse_with_share, sale_with_deduction }
 
 // The records for next time, as README.md says to enter them.
 pub fn settled(records: Records) -> Records {
@@ -37,9 +37,21 @@ pub fn with_late_sale(records: Records, sale: Sale) -> Records {
   Records { ..records, sales: records.sales + [late] }
 }
 
+// The first step for a restoration, which keeps what was billed from changing with the patents.
+fn with_billed_amounts(records: Records) -> Records {
+  var next = records
+  for at, line in recalculate(records).lines {
+    if line.sale.sold_on <= records.paid_through.last_day() {
+      next.sales[at].billed = line.billed()
+    }
+  }
+
+  next
+}
+
 // The records once their first patent is restored with no gap.
 pub fn restored(records: Records) -> Records {
-  var next = records
+  var next = with_billed_amounts(records)
   next.patents[0].history.retain(event => event.status is not :lapsed)
   next.changes.retain(
     change => change.patent != records.patents[0].id or change.status is not :lapsed
@@ -49,9 +61,14 @@ pub fn restored(records: Records) -> Records {
 
 // The same, where it's back in force only from `day`.
 pub fn restored_on(records: Records, day: Date) -> Records {
-  var next = records
-  next.patents.push(Patent { ..records.patents[0], id: "restored", history: [] })
-  next.changes.push(Change { patent: "restored", on: day, status: :granted })
+  patent = records.updated(records.patents[0])
+  if day > patent.expires_on { return records }
+  history = patent.history
+    .filter(event => event.status is not :lapsed)
+    .map(event => Event { ..event, on: max(event.on, day) })
+
+  var next = with_billed_amounts(records)
+  next.patents.push(Patent { ..patent, id: "restored", filed_on: day, history })
   next
 }
 
@@ -81,4 +98,18 @@ test "a restoration with a gap takes back the credit only on the sales after the
   records.license.patent_terms.before_grant = each(BeforeGrant.all)
   records.sales.push(sale_with_deduction("2026-10-01"))
   expect balance(restored_on(settled(records), date("2026-10-01"))) == [-30_000, 30_000, 0]
+}
+
+test "an application that's granted after a gap bears back royalties on both sides of it" {
+  var records = lapse_with_share(none)
+  records.license.patent_terms.before_grant = :back_royalties
+  records.patents[0].history = []
+  records.sales += [sale_with_deduction("2025-06-30"), sale_with_deduction("2026-10-01")]
+  records = restored_on(settled(records), date("2026-10-01"))
+  records.changes = [
+    change("restored", "2027-01-01", :granted),
+    change("US-1", "2026-01-01", :granted),
+  ]
+  expect recalculate(records).lines.map(line => line.earned()) == [14_000, 44_000, 44_000]
+  expect balance(records) == [-60_000, 0, 60_000]
 }
