@@ -1,5 +1,8 @@
 import ./period { Frequency, PaidThrough }
-import ./samples { change, date, event, patent_in, quarterly_records, records_of, sale_on }
+import ./royalties { recalculate }
+import ./samples {
+  change, date, event, lapse_with_share, patent_in, quarterly_records, records_of, sale_on,
+}
 
 test "a patent gets its own changes and no others" {
   var records =
@@ -117,4 +120,41 @@ table Refusal | problem: Problem                                 | message: Str 
 test "a refusal names the record to mend" {
   refusal = each(Refusal.all)
   expect "{refusal.problem}" == refusal.message
+}
+
+// The one change is `status` on 2026-01-01, and the history also has `known`.
+fn with_known(known: Event, status: Status) -> Records {
+  var records = lapse_with_share(none)
+  records.patents[0].history.push(known)
+  records.changes[0].status = status
+  records
+}
+
+test "a change that's already in the history is refused" {
+  (known, status) = each(
+    (Status.lapsed, Status.lapsed),
+    (Status.revoked, Status.revoked),
+    (narrowing("probe sensor"), narrowing("sensor probe")),
+    (narrowing("probe"), narrowing("probe probe")),
+  )
+  expect with_known(event("2026-01-01", known), status).check() fails Problem
+}
+
+test "a change isn't in the history if its status, its products or its patent differ" {
+  (known, status) = each(
+    (Status.lapsed, Status.revoked),
+    (narrowing("probe sensor"), narrowing("probe")),
+    (narrowing("probe"), narrowing("probe sensor")),
+  )
+  var records = with_known(event("2026-01-01", known), status)
+  records.patents.push(patent_in("DE", [event("2026-01-01", status)]))
+  records.check()
+}
+
+test "a change may correct the day of a lapse in the history" {
+  expect recalculate(with_known(event("2026-10-01", :lapsed), :lapsed)).overpaid == 30_000
+}
+
+fn narrowing(products: Str) -> Status {
+  :narrowed_to_exclude(products.words().map(product => copy product))
 }
