@@ -9,7 +9,7 @@ import ./money { Amount, FourPlaces }
 import ./office { after_paying, restored, restored_on, settled, with_late_sale }
 import ./patent { BeforeGrant, Event, Patent, Reach, ReachBack, Status, Terms }
 import ./period { Frequency, MinimumDue }
-import ./records { Change, Records }
+import ./records { Change, Problem, Records }
 import ./royalties { recalculate }
 import ./sale { Sale }
 import ./samples { date }
@@ -105,6 +105,25 @@ fn PatentSketch.dated_losses(self) -> List<(LossKind, Int, Bool)> {
   }
 
   all.filter(((kind, _, _)) => if kind is :narrowing(product) { @claims(product) } else { true })
+}
+
+// Whether one of its changes is a mistake in the records.
+fn PatentSketch.is_refused(self) -> Bool {
+  losses = @dated_losses()
+  losses.any(((kind, day, is_new)) => is_new and losses.has((kind, day, false)))
+}
+
+// The world with the losses of any such patent in its history, where they're accepted.
+fn World.accepted(self) -> World {
+  var world = self
+  for edit patent in world.patents {
+    if not patent.is_refused() { continue }
+    patent.dropped_before_grant =
+      patent.dropped_before_grant.map(((product, _)) => (product, false))
+    for edit slot in patent.losses { slot = slot.map(loss => Loss { ..loss, is_new: false }) }
+  }
+
+  world
 }
 
 // The days on which the patent covers the product, from the first to just past the last.
@@ -397,7 +416,16 @@ fn row_of(payment: Payment) -> (Text, [Int; 7]) {
   )
 }
 
-test "the statement agrees with the model" (world: World) {
+test "records are refused just when the model finds a mistake in them" (world: World) {
+  if world.patents.any(patent => patent.is_refused()) {
+    expect recalculate(world.records()) fails Problem
+  } else {
+    expect recalculate(world.records()) succeeds
+  }
+}
+
+test "the statement agrees with the model" (drawn: World) {
+  world = drawn.accepted()
   statement = recalculate(world.records())
   for at, sale in world.sales {
     expect statement.lines[at].before.charge.royalty.units == world.royalty(sale, false)
@@ -434,7 +462,7 @@ test "the statement agrees with the model" (world: World) {
 }
 
 test "a statement that's settled as README.md says gives no difference next time" (world: World) {
-  records = world.records()
+  records = world.accepted().records()
   statement = recalculate(settled(records))
   expect statement.overpaid == 0
   expect statement.lines.map(line => line.after)
@@ -442,8 +470,9 @@ test "a statement that's settled as README.md says gives no difference next time
 }
 
 test "after any payment that's entered as README.md says, the rest stay the same" (world: World) {
-  schedule = recalculate(world.records()).schedule
-  var records = settled(world.records())
+  var records = world.accepted().records()
+  schedule = recalculate(records).schedule
+  records = settled(records)
   expect recalculate(records).schedule == schedule
   for at, payment in schedule.payments {
     records = after_paying(records, payment)
@@ -499,11 +528,13 @@ fn World.cost(self, royalty: fn(SaleSketch) -> Int) -> Int {
 }
 
 test "sales that are reported late cost what they would have from the start" (
-  world: World,
+  drawn: World,
   waits: [Progress; 3],
 ) {
+  world = drawn.accepted()
+
   // The first sales are the late ones, so nothing was paid for them.
-  var reported = world
+  var reported = copy world
   for edit sale in reported.sales[..waits.size] {
     sale = SaleSketch { ..sale, net: 0, billed: none }
   }
@@ -536,7 +567,7 @@ test "a patent that's restored costs what it would have from the start" (
     }
   }
 
-  var books = world.books()
+  var books = world.accepted().books()
   books.advance(wait)
   if gap == 0 {
     books.records = restored(books.records)

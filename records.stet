@@ -113,6 +113,7 @@ pub spec fn Records.is_sound(self) -> Bool {
     every earlier in @patents[..at] { earlier.id != patent.id }
   })
     and (every patent in @patents { is_sound_patent(patent, @events_of(patent), @license) })
+    and (every patent in @patents { are_sound_changes(@news_of(patent), patent) })
     and (every change in @changes {
       any patent in @patents { patent.id == change.patent }
     })
@@ -125,9 +126,11 @@ pub spec fn Records.is_sound(self) -> Bool {
     }
 }
 
-spec fn Records.events_of(self, patent: Patent) -> [Event] {
+spec fn Records.events_of(self, patent: Patent) -> [Event] { patent.history + @news_of(patent) }
+
+spec fn Records.news_of(self, patent: Patent) -> [Event] {
   own = @changes.filter(change => change.patent == patent.id)
-  patent.history + own.map(change => Event { on: change.on, status: change.status })
+  own.map(change => Event { on: change.on, status: change.status })
 }
 
 spec fn is_sound_patent(patent: Patent, events: [Event], license: License) -> Bool {
@@ -142,6 +145,22 @@ spec fn is_sound_patent(patent: Patent, events: [Event], license: License) -> Bo
         :narrowed_to_exclude(excluded) => every product in excluded { patent.products.has(product) }
       }
     }
+}
+
+// A change is something that past billing didn't allow for, so the history can't have it too.
+spec fn are_sound_changes(changes: [Event], patent: Patent) -> Bool {
+  every change in changes {
+    every known in patent.history { known.on != change.on or differ(known.status, change.status) }
+  }
+}
+
+spec fn differ(a: Status, b: Status) -> Bool {
+  if a is :narrowed_to_exclude(these) and b is :narrowed_to_exclude(those) {
+    (any product in these { not those.has(product) })
+      or any product in those { not these.has(product) }
+  } else {
+    a != b
+  }
 }
 
 pub fn Records.check(self) fails Problem {
