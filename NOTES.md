@@ -96,3 +96,5 @@
   a second grant or one after a lapse or revocation, a `paid_through` that ends none of the
   license's periods, a billed royalty on a sale after `paid_through`, or `paid_so_far` with no
   part-paid year.
+- They're refused for a change that its patent's history already has, with the same day and status.
+  For a narrowing, that means the same products, in any order.

@@ -97,6 +97,15 @@ pub fn Event.is_loss_of(self, product: Str) -> Bool {
   }
 }
 
+// The order of a narrowing's products doesn't matter.
+internal fn Event.is_same_as(self, other: Event) -> Bool {
+  @on == other.on and match (@status, other.status) {
+    (:narrowed_to_exclude(these), :narrowed_to_exclude(those)) =>
+      these.all(product => those.has(product)) and those.all(product => these.has(product))
+    else => @status == other.status
+  }
+}
+
 // Whether making or selling the product in that country on that day uses this patent.
 pub fn Patent.covers(self, terms: Terms, product: Str, country: Str, day: Date) -> Bool {
   // Nothing is covered abroad, outside the patent's term or claims, or once it's been lost.

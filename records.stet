@@ -45,6 +45,7 @@ pub type Problem =
   | changed_before_filing(patent: Text)
   | granted_twice(patent: Text)
   | granted_after_loss(patent: Text)
+  | change_in_history(patent: Text, day: Date)
 
 Problem is Shown {
   fn text(self) -> Text {
@@ -69,6 +70,8 @@ Problem is Shown {
       :changed_before_filing(patent) => "patent {patent} changes status before it's filed"
       :granted_twice(patent) => "patent {patent} is granted twice"
       :granted_after_loss(patent) => "patent {patent} is granted after it lapsed or was revoked"
+      :change_in_history(patent, day) =>
+        "patent {patent} has a change on {day} that's already in its history"
     }
   }
 }
@@ -186,9 +189,12 @@ pub fn Records.check(self) fails Problem {
     }
 
     invariant every done in @patents[..at] { is_sound_patent(done, @events_of(done), @license) }
+    invariant every done in @patents[..at] { are_sound_changes(@news_of(done), done) }
 
     if not patent_ids.add(patent.id) { fail Problem.repeated_patent(patent.id) }
-    check_patent(@updated(patent), @license)
+    changes = @changes_to(patent)
+    check_patent(patent.after(changes), @license)
+    check_changes(changes, patent)
   }
 
   for change in @changes {
@@ -247,6 +253,16 @@ fn check_patent(patent: Patent, license: License) {
           fail Problem.excludes_uncovered_product(patent.id, product)
         }
       }
+    }
+  }
+}
+
+fn check_changes(changes: [Event], patent: Patent) {
+  claim succeeds == are_sound_changes(changes, patent)
+
+  for change in changes {
+    if patent.history.any(known => known.is_same_as(change)) {
+      fail Problem.change_in_history(patent.id, change.on)
     }
   }
 }

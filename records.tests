@@ -115,6 +115,7 @@ table Refusal | problem: Problem                                 | message: Str 
   early       | :changed_before_filing("P")                      | "patent P changes status before it's filed"
   twice       | :granted_twice("P")                              | "patent P is granted twice"
   late        | :granted_after_loss("P")                         | "patent P is granted after it lapsed or was revoked"
+  known       | :change_in_history("P", date("2026-01-01"))      | "patent P has a change on 2026-01-01 that's already in its history"
 }
 
 test "a refusal names the record to mend" {
@@ -137,7 +138,8 @@ test "a change that's already in the history is refused" {
     (narrowing("probe sensor"), narrowing("sensor probe")),
     (narrowing("probe"), narrowing("probe probe")),
   )
-  expect with_known(event("2026-01-01", known), status).check() fails Problem
+  records = with_known(event("2026-01-01", known), status)
+  expect records.check() fails :change_in_history("US-1", date("2026-01-01"))
 }
 
 test "a change isn't in the history if its status, its products or its patent differ" {
