@@ -1,5 +1,5 @@
 import ./license { Minimum }
-import ./patent { Patent, ReachBack, Status }
+import ./patent { BeforeGrant, Patent, ReachBack, Status }
 import ./sale { Sale }
 import ./samples {
   change, date, event, lapse_with_share, patent_in, records_of, sale_on, sale_with_deduction,
@@ -262,4 +262,23 @@ test "a late grant can lower a royalty" {
   records.patents[0].history = []
   records.changes = [change("US-1", "2026-01-01", :granted)]
   expect outcome(records) == [20_000, 40_000, 10_000, 10_000]
+}
+
+test "a grant for one product gives no credit on one that it leaves out" {
+  (before_grant, royalty): (BeforeGrant, Amount) =
+    each((:know_how_rate, 20_000), (:back_royalties, 20_000), (:patent_rate, 10_000))
+  var records = lapse_with_low_floor()
+  records.license.patent_terms.before_grant = before_grant
+  records.patents[0].history = [event("2017-01-01", :narrowed_to_exclude(["probe"]))]
+  records.changes = [change("US-1", "2026-01-01", :granted)]
+  expect outcome(records) == [royalty, 20_000 - royalty, royalty, 0]
+}
+
+test "a narrowing loses no patent on the day of the grant, but does on the next" {
+  var records = lapse_with_low_floor()
+  records.changes = [change("US-1", "2018-01-01", :narrowed_to_exclude(["probe"]))]
+  expect outcome(records) == [10_000, 0, 20_000, -10_000]
+  expect recalculate(records).arrears == 10_000
+  records.changes[0].on = date("2018-01-02")
+  expect outcome(records) == [10_000, 10_000, 10_000, 0]
 }
