@@ -188,6 +188,40 @@ pub spec fn is_only_granted_before(patent: Patent, day: Date) -> Bool {
   }
 }
 
+// Unless applications bear the patent rate, a product that's narrowed out by the day of the grant
+// bears just what it would if that patent had never listed it, as it doesn't in `unlisted`.
+pub proof fn a_product_that_the_grant_leaves_out_was_never_listed(
+  records: Records,
+  unlisted: Records,
+  at: Size,
+) {
+  require records.license.patent_terms.before_grant is not :patent_rate
+  require identical(unlisted.license, records.license), unlisted.sales == records.sales
+  require unlisted.patents.size == records.patents.size, at < records.sales.size
+
+  claim if recalculate(records) returns statement
+      and recalculate(unlisted) returns other
+      and are_unlisted(records.sales[at].product, records.patents_now(), unlisted.patents_now()) {
+    statement.lines[at].after == other.lines[at].after
+  }
+}
+
+// The patents are the same, except that some which narrowed the product out don't list it at all.
+pub spec fn are_unlisted(product: Text, patents: [Patent], unlisted: [Patent]) -> Bool {
+  unlisted.size == patents.size and every at, patent in patents {
+    unlisted[at] == patent
+      or (is_narrowed_out(product, patent) and not unlisted[at].products.has(product))
+  }
+}
+
+pub spec fn is_narrowed_out(product: Text, patent: Patent) -> Bool {
+  any event in patent.history {
+    event.status is :narrowed_to_exclude(excluded)
+      and excluded.has(product)
+      and every grant in patent.history { grant.status is not :granted or event.on <= grant.on }
+  }
+}
+
 // What follows is only for the proofs above.
 
 // The same patent, with the same history and perhaps some more losses.

@@ -143,7 +143,7 @@ fn World.span(self, patent: PatentSketch, product: Product, with_changes: Bool) 
     }
 
     is_left_out = kind is :narrowing(_) and day <= patent.granted()
-    if @before_grant == :back_royalties and is_left_out { return (0, 0) }
+    if @before_grant != :patent_rate and is_left_out { return (0, 0) }
     end = min(end, match back {
       :no => day
       :days(n) => day - n
@@ -174,11 +174,15 @@ fn World.is_patented(self, sale: SaleSketch, with_changes: Bool, from: Int = 0) 
   is_patented
 }
 
+// A narrowing by the day of the grant is a loss only if applications bear the patent rate.
 fn World.without_losses(self) -> World {
   var world = self
   for edit patent in world.patents {
-    patent.dropped_before_grant = none
-    patent.losses = [none, none]
+    if @before_grant == :patent_rate { patent.dropped_before_grant = none }
+    for edit slot in patent.losses {
+      is_by_grant = slot is some(loss) and loss.kind is :narrowing(_) and loss.after_grant == 0
+      if @before_grant == :patent_rate or not is_by_grant { slot = none }
+    }
   }
 
   world
