@@ -1,12 +1,7 @@
 # Notes
 
 ## Open questions
-1. May a smaller `know_how_deductible_percent` make a sale cost more once its patent is lost? Read
-   by itself, the ticket for that term says so, but rule 5 forbids it. Take 5% with a floor of 1%
-   under a patent, 2% for know-how, and shares of 50 and 0. A sale of 1,000,000 with 80,000 paid to
-   others bears 10,000 under the patent, and would bear 20,000 after a lapse. For now rule 5 wins,
-   and it stays at 10,000, as "Deductions" says below. The same sale bears 20,000 where there never
-   was a patent, or after the patent's expiry, since neither is a loss.
+None.
 
 ## Rules that must always hold
 1. A sale bears one royalty, however many patents cover it.
@@ -14,7 +9,9 @@
    Otherwise it bears the know-how rate.
 3. Deductions never push the rate below the contract's floor.
 4. A patent's loss affects earlier sales only if the license says so.
-5. Losing a patent never raises a royalty.
+5. Losing a patent never raises a royalty. Unless applications bear the patent rate, a product
+   that's narrowed out by the day of the grant has lost none, and bears just what it would if that
+   patent had never listed it.
 6. Credit never takes a year's cash below its minimum. All of `paid_so_far` counts toward that.
 7. No credit is lost, and none is used twice.
 8. Paying by periods never changes what a year costs. Its cash and credit, with what was already
@@ -45,10 +42,11 @@
 - The share follows the rate, whether or not the sale has been paid for. It's `deductible_percent`
   at the patent rate, and `know_how_deductible_percent` at the know-how rate, which is the same if
   it's left out.
-- A sale that a patent would cover but for a lapse, a narrowing or a revocation never bears more
-  than it would at the patent rate. If the know-how share would leave it higher, it deducts just
-  enough more to bear the same. That goes for a loss in a patent's history too, so it still holds
-  once a statement is settled.
+- A sale that a patent would cover but for a loss never bears more than it would at the patent rate,
+  however long that loss has been in the history. Take 5% with a floor of 1% under a patent, 2% for
+  know-how, and shares of 50 and 0. A sale of 1,000,000 with 80,000 paid to others bears 10,000
+  under the patent, and still 10,000 after a lapse. It bears 20,000 where it never had a patent, or
+  after the patent's expiry.
 - A grant can lower a royalty, if the patent rate's larger share outweighs the higher rate.
 - A royalty is rounded for each sale, with half a cent going up. A deduction is rounded down, and
   the floor up.

@@ -76,8 +76,11 @@ minimum together.
 A *loss* is a lapse, a narrowing or a revocation, and it never raises a royalty. So a sale that a
 patent would cover but for a loss never bears more than it would at the patent rate. If the know-how
 share would leave it higher, even a share of 0, it deducts just enough more to bear the same.
-NOTES.md has an example. This goes for an old loss in a patent's history too, and for a product that
-was narrowed out before the grant and so was never covered.
+NOTES.md has an example. This goes for an old loss in a patent's history too.
+
+A product that's narrowed out by the day of the grant has lost no patent, unless applications bear
+the patent rate. It goes by the know-how share, as if that patent had never listed it. So where that
+share is the smaller, such a narrowing can raise a royalty.
 
 An expiry isn't a loss. Where the know-how share is the smaller, a sale can bear more once its
 patent has expired, and less once one is granted.
@@ -152,12 +155,17 @@ values and end with the statement, so they don't cover reading or printing.
 - A sale deducts the license's share for its rate, in full where the floor allows. The one exception
   is a sale that a patent would cover but for a loss. If the know-how share would leave it bearing
   more than at the patent rate, it bears just what it would at the patent rate.
+- Unless applications bear the patent rate, a product that's narrowed out by the day of the grant
+  gets just the price that it would if that patent had never listed it.
 - With no `know_how_deductible_percent`, every sale goes by `deductible_percent`, with no exception.
 
 **Losses.** Take any records, and add one or more lapses, narrowings or revocations to their
 changes. If the records give a statement both before and after:
-- No sale's royalty goes up, nor does any paid year's due, and the difference never moves against
-  the manufacturer.
+- No sale's royalty goes up, with one exception, which takes all three of these: a new narrowing
+  excludes its product by the day of that patent's grant, applications don't bear the patent rate,
+  and the know-how share is the smaller.
+- Unless some sale meets that exception, no paid year's due goes up, and the difference never moves
+  against the manufacturer.
 - A sale's line stays the same unless a new loss is of its product, in a country where it was made
   or sold, and either came by the day of the sale or reaches back to it under the license. The one
   exception is under back royalties, which are only for what's granted: a product that a narrowing

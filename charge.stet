@@ -49,3 +49,17 @@ pub proof fn a_lower_rate_never_costs_more(
 
   claim charge(net_sales, low, allowed).royalty <= charge(net_sales, high, allowed).royalty
 }
+
+// Nor does deducting a larger share.
+pub proof fn a_larger_share_never_costs_more(
+  net_sales: Money,
+  rate: Rate,
+  paid_to_others: Money,
+  small: Percent,
+  large: Percent,
+) {
+  require small <= large
+
+  claim charge(net_sales, rate, deductible(paid_to_others, large)).royalty
+    <= charge(net_sales, rate, deductible(paid_to_others, small)).royalty
+}

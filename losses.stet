@@ -1,5 +1,6 @@
 // What losses can do to a statement. This module has only proofs.
 import time { Date }
+import ./charge { a_larger_share_never_costs_more, a_lower_rate_never_costs_more, deductible }
 import ./license { License }
 import ./line { Line, line_for }
 import ./patent { Event, Patent, Terms, is_within_months }
@@ -16,27 +17,55 @@ pub spec fn has_more_losses(more: Records, records: Records) -> Bool {
     }
 }
 
+// The one way that a new change may raise a sale's royalty. It narrows the product out by the day
+// of the grant, so that no patent is lost, and the know-how share is the smaller.
+pub spec fn may_raise(sale: Sale, more: Records, records: Records) -> Bool {
+  dropping_can_cost_more(records.license) and any change in more.changes {
+    not records.changes.has(change) and any patent in records.patents_now() {
+      patent.id == change.patent
+        and drops_by_grant(Event { on: change.on, status: change.status }, patent, sale.product)
+    }
+  }
+}
+
+// Where applications bear the patent rate, narrowing one is a loss like any other.
+pub spec fn dropping_can_cost_more(license: License) -> Bool {
+  license.patent_terms.before_grant is not :patent_rate
+    and license.know_how_deductible_percent is some(share)
+    and share < license.deductible_percent
+}
+
+pub spec fn drops_by_grant(event: Event, patent: Patent, product: Str) -> Bool {
+  event.narrows_out(product)
+    and any grant in patent.history { grant.status is :granted and event.on <= grant.on }
+}
+
 // Whatever grants and losses the records have already, more losses never raise a royalty.
 pub proof fn more_losses_never_raise_a_royalty(records: Records, more: Records) {
   require has_more_losses(more, records)
 
   claim if recalculate(records) returns statement and recalculate(more) returns revised {
-    every at in 0..records.sales.size {
-      revised.lines[at].after.charge.royalty <= statement.lines[at].after.charge.royalty
+    every at, sale in records.sales {
+      may_raise(sale, more, records)
+        or revised.lines[at].after.charge.royalty <= statement.lines[at].after.charge.royalty
     }
   }
 
   if recalculate(records) returns statement and recalculate(more) returns revised {
     the_patents_lose_more(records, more)
-    prove every at in 0..records.sales.size {
-      revised.lines[at].after.charge.royalty <= statement.lines[at].after.charge.royalty
+    prove every at, sale in records.sales {
+      may_raise(sale, more, records)
+        or revised.lines[at].after.charge.royalty <= statement.lines[at].after.charge.royalty
     } by {
-      weaker_patents_never_cost_more(
-        records.sales[at],
-        records.license,
-        records.patents_now(),
-        more.patents_now(),
-      )
+      if not may_raise(sale, more, records) {
+        the_patents_keep_what_was_granted(records, more, sale)
+        weaker_patents_never_cost_more(
+          sale,
+          records.license,
+          records.patents_now(),
+          more.patents_now(),
+        )
+      }
     }
   }
 }
@@ -44,6 +73,7 @@ pub proof fn more_losses_never_raise_a_royalty(records: Records, more: Records) 
 // Nor do they raise what's due for a year, or shrink what the manufacturer gets back.
 pub proof fn more_losses_never_cost_the_manufacturer(records: Records, more: Records) {
   require has_more_losses(more, records)
+  require every sale in records.sales { not may_raise(sale, more, records) }
 
   claim if recalculate(records) returns statement and recalculate(more) returns revised {
     revised.years.size == statement.years.size
@@ -113,9 +143,7 @@ pub spec fn bears_on(loss: Event, patent: Patent, sale: Sale, terms: Terms) -> B
   }
 
   // Back royalties are only for what's granted, so a product that the grant leaves out has none.
-  is_left_out = terms.before_grant is :back_royalties
-    and loss.status is :narrowed_to_exclude(_)
-    and any grant in patent.history { grant.status is :granted and loss.on <= grant.on }
+  is_left_out = terms.before_grant is :back_royalties and drops_by_grant(loss, patent, sale.product)
 
   patent.products.has(sale.product)
     and loss.is_loss_of(sale.product)
@@ -149,6 +177,18 @@ pub proof fn losses_never_raise_a_royalty(records: Records, now: List<Patent>, s
   require now == records.patents_now()
   require records.license.products.has(sale.product)
   require every change in records.changes { change.status is not :granted }
+  require if dropping_can_cost_more(records.license) {
+    every patent in records.patents {
+      every change in records.changes {
+        change.patent != patent.id
+          or not drops_by_grant(
+            Event { on: change.on, status: change.status },
+            patent,
+            sale.product,
+          )
+      }
+    }
+  }
 
   spec line = line_for(sale, records.license, records.patents, now)
   claim line.after.charge.royalty <= line.before.charge.royalty
@@ -204,6 +244,17 @@ pub proof fn a_product_that_the_grant_leaves_out_was_never_listed(
       and are_unlisted(records.sales[at].product, records.patents_now(), unlisted.patents_now()) {
     statement.lines[at].after == other.lines[at].after
   }
+
+  if recalculate(records) returns _
+      and recalculate(unlisted) returns _
+      and are_unlisted(records.sales[at].product, records.patents_now(), unlisted.patents_now()) {
+    an_unlisted_product_costs_the_same(
+      records.sales[at],
+      records.license,
+      records.patents_now(),
+      unlisted.patents_now(),
+    )
+  }
 }
 
 // The patents are the same, except that some which narrowed the product out don't list it at all.
@@ -216,8 +267,7 @@ pub spec fn are_unlisted(product: Text, patents: [Patent], unlisted: [Patent]) -
 
 pub spec fn is_narrowed_out(product: Text, patent: Patent) -> Bool {
   any event in patent.history {
-    event.status is :narrowed_to_exclude(excluded)
-      and excluded.has(product)
+    event.narrows_out(product)
       and every grant in patent.history { grant.status is not :granted or event.on <= grant.on }
   }
 }
@@ -235,11 +285,29 @@ spec fn are_weaker(weaker: [Patent], patents: [Patent]) -> Bool {
   weaker.size == patents.size and every at, patent in patents { is_weaker(weaker[at], patent) }
 }
 
+// None of the weaker patent's new events narrows the product out by the day of the grant.
+spec fn keeps_granted(product: Str, patent: Patent, weaker: Patent) -> Bool {
+  every event in weaker.history {
+    patent.history.has(event) or not drops_by_grant(event, patent, product)
+  }
+}
+
 proof fn the_patents_lose_more(records: Records, more: Records) {
   require has_more_losses(more, records)
 
   claim if records.patents_now() returns patents and more.patents_now() returns weaker {
     are_weaker(weaker, patents)
+  }
+}
+
+proof fn the_patents_keep_what_was_granted(records: Records, more: Records, sale: Sale) {
+  require has_more_losses(more, records)
+
+  claim if records.patents_now() returns patents
+      and more.patents_now() returns weaker
+      and dropping_can_cost_more(records.license)
+      and not may_raise(sale, more, records) {
+    every at, patent in patents { keeps_granted(sale.product, patent, weaker[at]) }
   }
 }
 
@@ -262,36 +330,13 @@ proof fn a_patent_would_cover_the_same(
 ) {
   require is_weaker(weaker, patent)
 
-  claim sale.is_covered_by(weaker.without_losses(), license)
-    == sale.is_covered_by(patent.without_losses(), license)
-  claim if sale.is_covered_by(patent, license) {
-    sale.is_covered_by(patent.without_losses(), license)
-  }
-}
-
-proof fn losses_leave_what_would_be_covered(
-  sale: Sale,
-  license: License,
-  patents: [Patent],
-  weaker: [Patent],
-) {
-  require are_weaker(weaker, patents)
-
-  claim sale.has_patent_but_for_losses(weaker, license)
-    == sale.has_patent_but_for_losses(patents, license)
-  claim if (any patent in patents { sale.is_covered_by(patent, license) }) {
-    sale.has_patent_but_for_losses(weaker, license)
+  claim if license.patent_terms.before_grant is :patent_rate
+      or keeps_granted(sale.product, patent, weaker) {
+    sale.is_covered_but_for_losses(weaker, license)
+      == sale.is_covered_but_for_losses(patent, license)
   }
 
-  prove every at in 0..patents.size {
-    sale.is_covered_by(weaker[at].without_losses(), license)
-        == sale.is_covered_by(patents[at].without_losses(), license)
-      and if sale.is_covered_by(patents[at], license) {
-        sale.is_covered_by(patents[at].without_losses(), license)
-      }
-  } by {
-    a_patent_would_cover_the_same(sale, license, patents[at], weaker[at])
-  }
+  claim if sale.is_covered_by(patent, license) { sale.is_covered_but_for_losses(patent, license) }
 }
 
 proof fn weaker_patents_never_cost_more(
@@ -301,6 +346,9 @@ proof fn weaker_patents_never_cost_more(
   weaker: [Patent],
 ) {
   require are_weaker(weaker, patents)
+  require if dropping_can_cost_more(license) {
+    every at, patent in patents { keeps_granted(sale.product, patent, weaker[at]) }
+  }
 
   claim if license.products.get(sale.product) is some(rates) {
     sale.price(rates, license, weaker).charge.royalty
@@ -313,7 +361,34 @@ proof fn weaker_patents_never_cost_more(
     a_weaker_patent_covers_no_more(sale, license, patents[at], weaker[at])
   }
 
-  losses_leave_what_would_be_covered(sale, license, patents, weaker)
+  if license.know_how_share() >= license.deductible_percent {
+    // Know-how is then never the dearer, whatever would be covered.
+    if license.products.get(sale.product) is some(rates) {
+      spec share = license.deductible_percent
+      spec allowed = deductible(sale.paid_to_others, share)
+      a_lower_rate_never_costs_more(sale.net_sales, rates.know_how, rates.patent, allowed)
+      a_larger_share_never_costs_more(
+        sale.net_sales,
+        rates.know_how,
+        sale.paid_to_others,
+        share,
+        license.know_how_share(),
+      )
+    }
+  } else {
+    prove every at, patent in patents {
+      sale.is_covered_but_for_losses(weaker[at], license)
+          == sale.is_covered_but_for_losses(patent, license)
+        and if sale.is_covered_by(patent, license) {
+          sale.is_covered_but_for_losses(patent, license)
+        }
+    } by {
+      a_patent_would_cover_the_same(sale, license, patent, weaker[at])
+    }
+
+    prove sale.has_patent_but_for_losses(weaker, license)
+      == sale.has_patent_but_for_losses(patents, license)
+  }
 }
 
 proof fn lower_royalties_add_up_to_less(year: Int, lines: [Line], lower: [Line]) {
@@ -334,6 +409,32 @@ spec fn is_spared(sale: Sale, terms: Terms, patent: Patent, weaker: Patent) -> B
   }
 }
 
+// The two patents are alike in whether they cover the sale, and in whether they would but for
+// losses.
+spec fn are_alike(sale: Sale, license: License, patent: Patent, other: Patent) -> Bool {
+  sale.is_covered_by(other, license) == sale.is_covered_by(patent, license)
+    and sale.is_covered_but_for_losses(other, license)
+      == sale.is_covered_but_for_losses(patent, license)
+    and if sale.is_covered_by(patent, license) { other.id == patent.id }
+}
+
+proof fn like_patents_cost_the_same(
+  sale: Sale,
+  license: License,
+  patents: [Patent],
+  others: [Patent],
+) {
+  require others.size == patents.size
+  require every at, patent in patents { are_alike(sale, license, patent, others[at]) }
+
+  claim if license.products.get(sale.product) is some(rates) {
+    sale.price(rates, license, others) == sale.price(rates, license, patents)
+  }
+
+  prove sale.has_patent_but_for_losses(others, license)
+    == sale.has_patent_but_for_losses(patents, license)
+}
+
 proof fn a_spared_sale_keeps_its_cover(
   sale: Sale,
   license: License,
@@ -342,7 +443,7 @@ proof fn a_spared_sale_keeps_its_cover(
 ) {
   require is_weaker(weaker, patent), is_spared(sale, license.patent_terms, patent, weaker)
 
-  claim sale.is_covered_by(weaker, license) == sale.is_covered_by(patent, license)
+  claim are_alike(sale, license, patent, weaker)
 }
 
 proof fn a_spared_sale_costs_the_same(
@@ -358,11 +459,25 @@ proof fn a_spared_sale_costs_the_same(
     sale.price(rates, license, weaker) == sale.price(rates, license, patents)
   }
 
-  prove every at in 0..patents.size {
-    sale.is_covered_by(weaker[at], license) == sale.is_covered_by(patents[at], license)
-  } by {
-    a_spared_sale_keeps_its_cover(sale, license, patents[at], weaker[at])
+  prove every at, patent in patents { are_alike(sale, license, patent, weaker[at]) } by {
+    a_spared_sale_keeps_its_cover(sale, license, patent, weaker[at])
   }
 
-  losses_leave_what_would_be_covered(sale, license, patents, weaker)
+  like_patents_cost_the_same(sale, license, patents, weaker)
+}
+
+proof fn an_unlisted_product_costs_the_same(
+  sale: Sale,
+  license: License,
+  patents: [Patent],
+  unlisted: [Patent],
+) {
+  require license.patent_terms.before_grant is not :patent_rate
+  require are_unlisted(sale.product, patents, unlisted)
+
+  claim if license.products.get(sale.product) is some(rates) {
+    sale.price(rates, license, unlisted) == sale.price(rates, license, patents)
+  }
+
+  like_patents_cost_the_same(sale, license, patents, unlisted)
 }

@@ -151,21 +151,33 @@ pub fn Patent.covers(self, terms: Terms, product: Str, country: Str, day: Date) 
     and not @is_lost(terms, product, day)
 }
 
-// Whether it would use this patent, if that had never lapsed, narrowed or been revoked.
+// Whether it would use this patent but for its losses. A product that the grant left out had no
+// patent to lose.
 pub fn Patent.would_cover(self, terms: Terms, product: Str, country: Str, day: Date) -> Bool {
-  claim result == @without_losses().covers(terms, product, country, day)
+  claim result
+    == (@without_losses().covers(terms, product, country, day) and not @leaves_out(product, terms))
 
   @country == country
     and @filed_on <= day <= @expires_on
     and @products.has(product)
-    and match terms.before_grant {
-      :know_how_rate | :patent_rate => @has_begun(terms, product, day)
-      :back_royalties => @history.any(event => event.status is :granted)
-    }
+    and @has_begun(terms, product, day)
 }
 
 pub spec fn Patent.without_losses(self) -> Patent {
   Patent { ..self, history: @history.filter(event => event.status is :granted) }
+}
+
+// Whether the license counts only what's granted, and nothing was granted for this product.
+pub spec fn Patent.leaves_out(self, product: Str, terms: Terms) -> Bool {
+  terms.before_grant is not :patent_rate and every grant in @history {
+    if grant.status is :granted {
+      any event in @history { event.narrows_out(product) and event.on <= grant.on }
+    }
+  }
+}
+
+pub spec fn Event.narrows_out(self, product: Str) -> Bool {
+  @status is :narrowed_to_exclude(excluded) and excluded.has(product)
 }
 
 // Whether the license counts the patent or its application on a day in its term.
@@ -195,7 +207,9 @@ pub spec fn Event.ends_cover_on(self, day: Date, terms: Terms, product: Str) -> 
 
 fn Patent.has_begun(self, terms: Terms, product: Str, day: Date) -> Bool {
   match terms.before_grant {
-    :know_how_rate => @history.any(event => event.status is :granted and event.on <= day)
+    :know_how_rate => @history.any(
+      event => event.status is :granted and event.on <= day and not @was_dropped(product, event.on)
+    )
     :patent_rate => true
     :back_royalties =>
       @history.any(event => event.status is :granted and not @was_dropped(product, event.on))
@@ -206,8 +220,8 @@ fn Patent.has_begun(self, terms: Terms, product: Str, day: Date) -> Bool {
 fn Patent.was_dropped(self, product: Str, granted_on: Date) -> Bool {
   @history.any(
     event => event.status is :narrowed_to_exclude(products)
-      and products.has(product)
       and event.on <= granted_on
+      and products.has(product)
   )
 }
 

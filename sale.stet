@@ -41,7 +41,7 @@ pub fn Sale.is_covered_by(self, patent: Patent, license: License) -> Bool {
 
 // Whether the patent would cover the sale but for its losses.
 fn Sale.would_be_covered_by(self, patent: Patent, license: License) -> Bool {
-  claim result == @is_covered_by(patent.without_losses(), license)
+  claim result == @is_covered_but_for_losses(patent, license)
 
   terms = license.patent_terms
   @is_within(
@@ -141,5 +141,10 @@ pub fn Sale.price(self, rates: Rates, license: License, patents: [Patent]) -> Pr
 }
 
 pub spec fn Sale.has_patent_but_for_losses(self, patents: [Patent], license: License) -> Bool {
-  any patent in patents { @is_covered_by(patent.without_losses(), license) }
+  any patent in patents { @is_covered_but_for_losses(patent, license) }
+}
+
+pub spec fn Sale.is_covered_but_for_losses(self, patent: Patent, license: License) -> Bool {
+  @is_covered_by(patent.without_losses(), license)
+    and not patent.leaves_out(@product, license.patent_terms)
 }
