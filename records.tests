@@ -160,3 +160,49 @@ test "a change may correct the day of a lapse in the history" {
 fn narrowing(products: Str) -> Status {
   :narrowed_to_exclude(products.words().map(product => copy product))
 }
+
+// Lapses reach back 12 months, so one that's accepted late in 2026 earns a credit of 30,000.
+fn with_reaching_lapse(day: Str) -> Records {
+  var records = lapse_with_share(none)
+  records.license.patent_terms.reach_back.lapse = :months(12)
+  records.changes[0].on = date(day)
+  records
+}
+
+test "a patent that has lapsed or been revoked can't lapse" {
+  day = each("2026-08-01", "2026-10-01")
+  var records = with_reaching_lapse(day)
+  if each(true, false) {
+    records.changes.insert(each(0, 1), change("US-1", "2026-08-01", each(Status.revoked, :lapsed)))
+  } else {
+    records.patents[0].history.push(
+      each(event("2026-08-01", :revoked), event("2026-07-31", :lapsed))
+    )
+  }
+
+  expect records.check() fails Problem
+}
+
+test "a patent can lapse on the day that it expires, but no later" {
+  var records = with_reaching_lapse("2026-08-01")
+  records.patents[0].expires_on = date("2026-08-01")
+  expect recalculate(records).overpaid == 30_000
+  records.changes[0].on = date("2026-08-02")
+  expect records.check() fails Problem
+}
+
+test "a history may have a lapse after a revocation, or after the expiry" {
+  var records = with_reaching_lapse("2026-10-01")
+  records.patents[0].history += [event("2026-08-01", :revoked), event("2026-10-01", :lapsed)]
+  records.patents[0].expires_on = date(each("2035-01-01", "2026-08-01"))
+  records.changes = []
+  statement = recalculate(records)
+  expect statement.lines[0].earned() == 14_000 and statement.overpaid == 0
+}
+
+test "a patent that has lapsed may be revoked" {
+  var records = with_known(event("2026-08-01", :lapsed), :revoked)
+  records.license.patent_terms.reach_back.revocation = :to_filing
+  records.changes[0].on = date("2026-10-01")
+  expect recalculate(records).overpaid == 30_000
+}
