@@ -110,7 +110,17 @@ fn PatentSketch.dated_losses(self) -> List<(LossKind, Int, Bool)> {
 // Whether one of its changes is a mistake in the records.
 fn PatentSketch.is_refused(self) -> Bool {
   losses = @dated_losses()
-  losses.any(((kind, day, is_new)) => is_new and losses.has((kind, day, false)))
+  for at, (kind, day, is_new) in losses {
+    if not is_new { continue }
+    if losses.has((kind, day, false)) { return true }
+    if kind is not :lapse { continue }
+    if day > @expires() { return true }
+    for i, (other, other_day, _) in losses {
+      if i != at and other is :lapse | :revocation and other_day <= day { return true }
+    }
+  }
+
+  false
 }
 
 // The world with the losses of any such patent in its history, where they're accepted.

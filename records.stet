@@ -150,11 +150,21 @@ spec fn is_sound_patent(patent: Patent, events: [Event], license: License) -> Bo
     }
 }
 
-// A change is something that past billing didn't allow for, so the history can't have it too.
+// A change is something that past billing didn't allow for, so the history can't have it too. And
+// a patent can only lapse while it's alive, which nothing else in the records may contradict.
 spec fn are_sound_changes(changes: [Event], patent: Patent) -> Bool {
-  every change in changes {
-    every known in patent.history { known.on != change.on or differ(known.status, change.status) }
+  every at, change in changes {
+    (every known in patent.history { known.on != change.on or differ(known.status, change.status) })
+      and if change.status is :lapsed {
+        change.on <= patent.expires_on
+          and (every known in patent.history { leaves_alive_on(change.on, known) })
+          and every i, other in changes { i == at or leaves_alive_on(change.on, other) }
+      }
   }
+}
+
+spec fn leaves_alive_on(day: Date, event: Event) -> Bool {
+  event.status is :granted | :narrowed_to_exclude(_) or day < event.on
 }
 
 spec fn differ(a: Status, b: Status) -> Bool {
