@@ -30,8 +30,7 @@ None.
 - A narrowing by the day of a late grant forfeits back royalties on the products that it excludes,
   even with no `reach_back` term, since no granted patent ever covered them.
 - A change counts as soon as it's entered. A grant dated 2099 makes back royalties owed now.
-- A lapse after the expiry is accepted, and reaches back like any other, so don't enter an expiry
-  as one.
+- A lapse in a history reaches back like any other, even if the patent had already ended.
 - A lapse that's restored with a gap is still a loss, and reaches back like any other.
 - A status applies from the start of its day, and a patent covers the day that it expires.
 - On the day of a grant, a narrowing comes before it, and a lapse or a revocation after it.
@@ -96,3 +95,5 @@ None.
   part-paid year.
 - They're refused for a change that its patent's history already has, with the same day and status.
   For a narrowing, that means the same products, in any order.
+- They're refused for a lapse in `changes` that's after the patent's expiry, or by whose day the
+  history or another change has the patent lapsed or revoked.

@@ -1,6 +1,6 @@
 import ./money { Amount }
 import ./records { Change }
-import ./samples { change }
+import ./samples { change, date }
 
 // The example has a lapse, a narrowing, a revocation and a late grant, with sales among them.
 const example: [u8] = embed "examples/probes.json"
@@ -24,9 +24,10 @@ test "one more loss lowers the later sales that nothing else covers" {
     == ["26-2 12500.00", "forecast-27 50000.00"]
 }
 
-test "losing what's already lost changes nothing" {
-  expect savings_from(change("US-1", "2026-01-01", :lapsed)) == []
-  expect savings_from(change("US-1", "2025-01-15", :lapsed)) == []
+test "losing what's already lost changes nothing, and a second lapse is refused" {
+  day = each("2026-01-01", "2025-01-15")
+  expect savings_from(change("US-1", day, :narrowed_to_exclude(["probe", "sensor"]))) == []
+  expect savings_from(change("US-1", day, :lapsed)) fails :lapsed_after_loss("US-1", date(day))
 }
 
 test "a loss on the day after a sale spares it, even one that bears back royalties" {

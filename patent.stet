@@ -97,6 +97,10 @@ pub fn Event.is_loss_of(self, product: Str) -> Bool {
   }
 }
 
+internal fn Event.ends_patent_by(self, day: Date) -> Bool {
+  @status is :lapsed | :revoked and @on <= day
+}
+
 // The order of a narrowing's products doesn't matter.
 internal fn Event.is_same_as(self, other: Event) -> Bool {
   @on == other.on and match (@status, other.status) {

@@ -46,6 +46,8 @@ pub type Problem =
   | granted_twice(patent: Text)
   | granted_after_loss(patent: Text)
   | change_in_history(patent: Text, day: Date)
+  | lapsed_after_loss(patent: Text, day: Date)
+  | lapsed_after_expiry(patent: Text, day: Date)
 
 Problem is Shown {
   fn text(self) -> Text {
@@ -72,6 +74,9 @@ Problem is Shown {
       :granted_after_loss(patent) => "patent {patent} is granted after it lapsed or was revoked"
       :change_in_history(patent, day) =>
         "patent {patent} has a change on {day} that's already in its history"
+      :lapsed_after_loss(patent, day) =>
+        "patent {patent} lapses on {day}, but has already lapsed or been revoked by then"
+      :lapsed_after_expiry(patent, day) => "patent {patent} lapses on {day}, after it has expired"
     }
   }
 }
@@ -273,6 +278,15 @@ fn check_changes(changes: [Event], patent: Patent) {
   for change in changes {
     if patent.history.any(known => known.is_same_as(change)) {
       fail Problem.change_in_history(patent.id, change.on)
+    }
+
+    if change.status is not :lapsed { continue }
+    if change.on > patent.expires_on { fail Problem.lapsed_after_expiry(patent.id, change.on) }
+
+    // The lapse itself is one of the changes that end the patent by its day.
+    if patent.history.any(known => known.ends_patent_by(change.on))
+        or changes.count(other => other.ends_patent_by(change.on)) > 1 {
+      fail Problem.lapsed_after_loss(patent.id, change.on)
     }
   }
 }

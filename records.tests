@@ -116,6 +116,8 @@ table Refusal | problem: Problem                                 | message: Str 
   twice       | :granted_twice("P")                              | "patent P is granted twice"
   late        | :granted_after_loss("P")                         | "patent P is granted after it lapsed or was revoked"
   known       | :change_in_history("P", date("2026-01-01"))      | "patent P has a change on 2026-01-01 that's already in its history"
+  ended       | :lapsed_after_loss("P", date("2026-01-01"))      | "patent P lapses on 2026-01-01, but has already lapsed or been revoked by then"
+  expired     | :lapsed_after_expiry("P", date("2026-01-01"))    | "patent P lapses on 2026-01-01, after it has expired"
 }
 
 test "a refusal names the record to mend" {
@@ -180,7 +182,8 @@ test "a patent that has lapsed or been revoked can't lapse" {
     )
   }
 
-  expect records.check() fails Problem
+  // Of two lapses, the later is the one that's refused.
+  expect records.check() fails :lapsed_after_loss("US-1", date(day))
 }
 
 test "a patent can lapse on the day that it expires, but no later" {
@@ -188,7 +191,7 @@ test "a patent can lapse on the day that it expires, but no later" {
   records.patents[0].expires_on = date("2026-08-01")
   expect recalculate(records).overpaid == 30_000
   records.changes[0].on = date("2026-08-02")
-  expect records.check() fails Problem
+  expect records.check() fails :lapsed_after_expiry("US-1", date("2026-08-02"))
 }
 
 test "a history may have a lapse after a revocation, or after the expiry" {

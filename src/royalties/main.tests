@@ -31,6 +31,7 @@ table Mistake    | right: Str      | wrong: Str                   | message: Str
   part_of_a_cent | "800000"        | "1.001"                      | "at most 2 digits after the point"
   made_later     | "800000"        | `1, "made_on": "2026-01-01"` | "sold before they're made"
   same_sale      | "24-2"          | "24-1"                       | "sale 24-1 is entered twice"
+  expired        | "2032-03-01"    | "2025-01-14"                 | "patent US-1 lapses on 2025-01-15, after it has expired"
 }
 
 test "a mistake in the records is named, and nothing is printed" with scenarios {
