@@ -20,6 +20,8 @@ None.
    README.md says, the remaining payments stay the same.
 10. If a late sale or a restoration is entered as README.md says, the license costs in the end what
     it would have cost had that been known from the start.
+11. Records are refused only for the reasons under "What the records may say", and settling accepted
+    records never gets them refused.
 
 ## Other rules
 
@@ -84,15 +86,18 @@ None.
   only if there's credit.
 
 ### What the records may say
-- Neither the know-how rate nor its floor can be above the patent's, or losing a patent could raise
-  a royalty.
+- Reading refuses bad JSON, an unknown, missing or repeated field, a value that's out of its range or
+  form, a floor above its rate, two minimums from the same year, goods that are sold before they're
+  made, and a patent that expires before it's filed.
+- It also refuses a know-how rate or floor above the patent's, or losing a patent could raise a
+  royalty.
 - Net sales can't be negative, so returns are taken off the sale that they belong to.
 - Country codes are only compared with each other, so UK isn't GB, and EP isn't DE.
-- Records are refused for an unknown field, a repeated id, a product that the license doesn't list,
-  a change to an unknown patent or before its filing, a narrowing of a product that wasn't covered,
+- Records are refused for a repeated id, a product that the license doesn't list, a change to an
+  unknown patent, a status before the filing, a narrowing of a product that the patent doesn't list,
   a second grant or one after a lapse or revocation, a `paid_through` that ends none of the
-  license's periods, a billed royalty on a sale after `paid_through`, or `paid_so_far` with no
-  part-paid year.
+  license's periods, a billed royalty on a sale after `paid_through`, `paid_so_far` with no
+  part-paid year, or a total that doesn't fit in 64 bits of cents.
 - They're refused for a change that its patent's history already has, with the same day and status.
   For a narrowing, that means the same products, in any order.
 - They're refused for a lapse in `changes` that's after the patent's expiry, or by whose day the

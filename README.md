@@ -190,15 +190,15 @@ changes. If the records give a statement both before and after:
 - Credit never takes a year's cash below its minimum. All of `paid_so_far` counts as cash here,
   since the records don't say how much of it was credit.
 - Settle a statement, make any number of its payments in order, and enter them as "After a payment"
-  says, changing nothing else. If those records give a statement, it has no difference, and just
-  the remaining payments. Nothing checks that you followed those steps.
+  says, changing nothing else. Those records are never refused as a `Problem`. Unless a total is too
+  large, their statement has no difference, and just the remaining payments. Nothing checks that you
+  followed those steps.
 
 **Refusals**
 - `recalculate` fails with a `Problem` exactly when the records contradict themselves in one of the
-  ways that NOTES.md lists, apart from an unknown field, which reading refuses. Otherwise it can
-  only fail with `TooLarge`, and not while all of the net sales, `billed` amounts, minimums, earlier
-  credit and `paid_so_far` add up to nine trillion or less. It never panics, though it can run out
-  of memory.
+  ways that NOTES.md lists, apart from those that reading refuses. Otherwise it can only fail with
+  `TooLarge`, and not while all of the net sales, `billed` amounts, minimums, earlier credit and
+  `paid_so_far` add up to nine trillion or less. It never panics, though it can run out of memory.
 
 ## What's checked at run time
 
@@ -217,7 +217,6 @@ A file that breaks one is refused. A program that builds such a value itself pan
 - That above nine trillion, `TooLarge` is only for a total that really doesn't fit.
 - Which problem a refusal names, which covering patent a line names, and the order of the totals by
   product and country, with no row for a market that has no paid sales.
-- That the records which are entered after a payment are accepted.
 
 The tests also compare the amounts with a separate plain model on generated licenses, and run
 200,000 sales under 200 patents through the built command, by the year, by the quarter and with a

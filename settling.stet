@@ -69,7 +69,34 @@ pub proof fn the_remaining_payments_stay_the_same(records: Records, next: Record
   }
 }
 
-// What follows is only for the proof above.
+// Nor is anything in those records refused, so long as no sale has gained a `billed` amount.
+pub proof fn settled_records_are_accepted(records: Records, next: Records, made: Size) {
+  require next.sales.size == records.sales.size
+  require every at, sale in records.sales {
+    sale.billed is not none or next.sales[at].billed is none
+  }
+
+  claim if recalculate(records) returns statement
+      and next.patents == records.patents_now()
+      and is_entered_after(next, records, statement, made) {
+    next.is_sound()
+  }
+
+  if recalculate(records) returns statement
+      and next.patents == records.patents_now()
+      and is_entered_after(next, records, statement, made) {
+    prove every at, line in statement.lines { line.sale == records.sales[at] }
+    if made > 0 {
+      prove is_schedule_of(statement, records)
+      payments_come_after_what_was_paid(statement, records, made - 1)
+    }
+
+    prove records.paid_through.last_day() <= next.paid_through.last_day()
+    prove records.license.payments.has_period_ending(next.paid_through.last_day())
+  }
+}
+
+// What follows is only for the proofs above.
 
 spec fn are_settled(later: [Line], lines: [Line]) -> Bool {
   later.size == lines.size and every at, line in lines {
@@ -172,6 +199,18 @@ proof fn years_never_go_back(statement: Statement, records: Records, from: Int, 
   claim statement.schedule.payments[from].bill.year <= statement.schedule.payments[to].bill.year
 
   if from < to { years_never_go_back(statement, records, from, to - 1) }
+}
+
+proof fn payments_come_after_what_was_paid(statement: Statement, records: Records, at: Int) {
+  require is_schedule_of(statement, records), 0 <= at < statement.schedule.payments.size
+
+  spec bill = statement.schedule.payments[at].bill
+  spec last_paid = records.paid_through.last_day()
+  claim last_paid.year * 12 + last_paid.month < bill.year * 12 + bill.last_month
+
+  if at > 0 {
+    payments_come_after_what_was_paid(statement, records, at - 1)
+  }
 }
 
 spec fn carries_on(
