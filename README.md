@@ -194,6 +194,11 @@ changes. If the records give a statement both before and after:
   large, their statement has no difference, and just the remaining payments. Nothing checks that you
   followed those steps.
 
+**Late sales and restorations**
+- Adding late sales or editing the patents, as the steps above say, never changes what a year is
+  taken to have paid, whether it's paid in full or in part. What the license then costs in the end
+  is only tested.
+
 **Refusals**
 - `recalculate` fails with a `Problem` exactly when the records contradict themselves in one of the
   ways that NOTES.md lists, apart from those that reading refuses. Otherwise it can only fail with
@@ -217,6 +222,8 @@ A file that breaks one is refused. A program that builds such a value itself pan
 - That above nine trillion, `TooLarge` is only for a total that really doesn't fit.
 - Which problem a refusal names, which covering patent a line names, and the order of the totals by
   product and country, with no row for a market that has no paid sales.
+- That after a late sale, or a restoration with or without a gap, the license costs in the end what
+  it would have cost had that been known from the start.
 
 The tests also compare the amounts with a separate plain model on generated licenses, and run
 200,000 sales under 200 patents through the built command, by the year, by the quarter and with a
