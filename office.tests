@@ -113,3 +113,15 @@ test "an application that's granted after a gap bears back royalties on both sid
   expect recalculate(records).lines.map(line => line.earned()) == [14_000, 44_000, 44_000]
   expect balance(records) == [-60_000, 0, 60_000]
 }
+
+test "after a gap, a revocation goes on both entries, and a lapse on the new one alone" {
+  var records = lapse_with_share(none)
+  records.license.patent_terms.reach_back.revocation = :to_filing
+  records.sales += [sale_with_deduction("2025-06-30"), sale_with_deduction("2026-12-01")]
+  records = settled(restored_on(settled(records), date("2026-10-01")))
+  records.earlier_credit = 0
+  records.changes = [change("restored", "2026-11-01", :lapsed)]
+  expect balance(records) == [30_000, 30_000, 0]
+  records.changes = ["US-1", "restored"].map(id => change(id, "2027-01-01", :revoked))
+  expect balance(records) == [60_000, 60_000, 0]
+}
