@@ -322,8 +322,10 @@ proof fn years_fit(records: Records, lines: [Line], years: [PaidYear]) {
     prove every year in years {
       year.paid.units <= always_fits and year.due.units <= always_fits
     } by {
-      // The royalties are part of the sales' total, and the minimum is one of those listed.
+      // The royalties are part of the sales' total.
       a_year_is_part_of_the_total(year.year, lines)
+
+      // The minimum is one of those listed.
       prove year.minimum.units <= records.license.minimums.sum(step => step.amount.units)
     }
 
