@@ -164,7 +164,14 @@ pub fn Patent.would_cover(self, terms: Terms, product: Str, country: Str, day: D
   @country == country
     and @filed_on <= day <= @expires_on
     and @products.has(product)
-    and @has_begun(terms, product, day)
+    and match terms.before_grant {
+      :know_how_rate => @history.any(
+        event => event.status is :granted
+          and event.on <= day
+          and not @was_dropped(product, event.on)
+      )
+      :patent_rate | :back_royalties => @has_begun(terms, product, day)
+    }
 }
 
 pub spec fn Patent.without_losses(self) -> Patent {
@@ -211,9 +218,7 @@ pub spec fn Event.ends_cover_on(self, day: Date, terms: Terms, product: Str) -> 
 
 fn Patent.has_begun(self, terms: Terms, product: Str, day: Date) -> Bool {
   match terms.before_grant {
-    :know_how_rate => @history.any(
-      event => event.status is :granted and event.on <= day and not @was_dropped(product, event.on)
-    )
+    :know_how_rate => @history.any(event => event.status is :granted and event.on <= day)
     :patent_rate => true
     :back_royalties =>
       @history.any(event => event.status is :granted and not @was_dropped(product, event.on))
