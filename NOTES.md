@@ -1,7 +1,11 @@
 # Notes
 
 ## Open questions
-None.
+1. Should a lapse in a history still reach back once you learn that the patent had been revoked
+   before it? Let lapses reach back 12 months, and revocations not at all. A lapse on 2026-10-01 is
+   settled, and a revocation on 2026-08-01 is then entered as a change. That's accepted, and the
+   lapse's credit stands, though in the other order the lapse is refused. To take the credit back,
+   remove the lapse as README.md says for a restoration with no gap.
 
 ## Rules that must always hold
 1. A sale bears one royalty, however many patents cover it.
@@ -86,9 +90,9 @@ None.
   only if there's credit.
 
 ### What the records may say
-- Reading refuses bad JSON, an unknown, missing or repeated field, a value that's out of its range or
-  form, a floor above its rate, two minimums from the same year, goods that are sold before they're
-  made, and a patent that expires before it's filed.
+- Reading refuses bad JSON, an unknown, missing or repeated field, a value that's out of its range
+  or form, a floor above its rate, two minimums from the same year, goods that are sold before
+  they're made, and a patent that expires before it's filed.
 - It also refuses a know-how rate or floor above the patent's, or losing a patent could raise a
   royalty.
 - Net sales can't be negative, so returns are taken off the sale that they belong to.

@@ -64,7 +64,7 @@ decimal places. A rate of 2.5 means 2.5%. A country is two capital letters, and 
 | `license.payments` | `"yearly"`, `"half_yearly"` or `"quarterly"`, by the calendar | yearly |
 | `license.minimum_due` | Whether a year's minimum is due at its `"last_payment"` or its `"first_payment"` | last |
 | `patents` | Each has an `id`, a `country`, `products`, `filed_on` and `expires_on`. Its `history` lists the `on` and `status` of what past billing already allowed for, such as its grant | none |
-| `changes` | What past billing didn't allow for. Each has a `patent`, `on` and a `status`: `"granted"`, `"lapsed"`, `"revoked"` or `{"narrowed_to_exclude": ["probe"]}` | none |
+| `changes` | What past billing didn't allow for, so not what a history already has, nor a lapse of a patent that has ended. Each has a `patent`, `on` and a `status`: `"granted"`, `"lapsed"`, `"revoked"` or `{"narrowed_to_exclude": ["probe"]}` | none |
 | `sales` | Each has an `id`, a `product`, `made_in`, `sold_in`, `sold_on` and `net_sales`. It may have `made_on`, `paid_to_others`, and `billed`, the royalty that was really billed, which is 0 for [a late sale](#a-sale-thats-reported-late) | |
 | `paid_through` | The last year that's been paid for, such as 2026, or the last day of the last such period, such as `"2026-06-30"`. Later sales, real or forecast, make the schedule | |
 | `earlier_credit` | Credit from an earlier statement that's still on hand after paying for `paid_through` | 0 |
@@ -78,9 +78,9 @@ patent would cover but for a loss never bears more than it would at the patent r
 share would leave it higher, even a share of 0, it deducts just enough more to bear the same.
 NOTES.md has an example. This goes for an old loss in a patent's history too.
 
-A product that's narrowed out by the day of the grant has lost no patent, unless applications bear
-the patent rate. It goes by the know-how share, as if that patent had never listed it. So where that
-share is the smaller, such a narrowing can raise a royalty.
+But a narrowing by the day of the grant isn't a loss, unless applications bear the patent rate. Its
+products go by the know-how share, as if that patent had never listed them. So where that share is
+the smaller, such a narrowing can raise a royalty.
 
 An expiry isn't a loss. Where the know-how share is the smaller, a sale can bear more once its
 patent has expired, and less once one is granted.
@@ -110,10 +110,10 @@ The records can't show that a sale was never billed. **Every sale through `paid_
 billed and paid for,** at its royalty before the changes, unless its `billed` says otherwise.
 
 So enter a late sale on its real `sold_on`, with `"billed": 0`, and leave `paid_so_far` and
-`earlier_credit` as they are. The next statement charges for it, and you settle that as usual. A
-sale after `paid_through` takes no `billed`, since the schedule bills it. If it's from before the
-year that your records start at, also enter the other sales from its year on, with what they were
-billed.
+`earlier_credit` as they are. The next statement charges for it, and you settle that as usual. If
+it's from before the year that your records start at, also enter the other sales from its year on,
+with what they were billed. A sale after `paid_through` takes no `billed`, since the schedule bills
+it.
 
 ## A patent that's restored
 
