@@ -1,12 +1,5 @@
 # Notes
 
-## Open questions
-1. Should a lapse in a history still reach back once you learn that the patent had been revoked
-   before it? Let lapses reach back 12 months, and revocations not at all. A lapse on 2026-10-01 is
-   settled, and a revocation on 2026-08-01 is then entered as a change. That's accepted, and the
-   lapse's credit stands, though in the other order the lapse is refused. To take the credit back,
-   remove the lapse as README.md says for a restoration with no gap.
-
 ## Rules that must always hold
 1. A sale bears one royalty, however many patents cover it.
 2. A sale bears the patent rate only while a patent covers that product where it was made or sold.
@@ -36,7 +29,9 @@
 - A narrowing by the day of a late grant forfeits back royalties on the products that it excludes,
   even with no `reach_back` term, since no granted patent ever covered them.
 - A change counts as soon as it's entered. A grant dated 2099 makes back royalties owed now.
-- A lapse in a history reaches back like any other, even if the patent had already ended.
+- A lapse in a history reaches back like any other, even if the patent had already ended. So if an
+  earlier revocation is learned of later, the lapse's credit stands until the office removes that
+  lapse, as for a restoration with no gap.
 - A lapse that's restored with a gap is still a loss, and reaches back like any other.
 - A status applies from the start of its day, and a patent covers the day that it expires.
 - On the day of a grant, a narrowing comes before it, and a lapse or a revocation after it.
