@@ -6,7 +6,7 @@ import ./patent { BeforeGrant, Event, Patent }
 import ./records { Records }
 import ./royalties { recalculate }
 import ./sale { Sale }
-import ./samples { change, date, lapse_with_share, sale_with_deduction }
+import ./samples { change, date, lapse_before_a_sale, sale_with_deduction }
 
 // The records for next time, as README.md says to enter them.
 pub fn settled(records: Records) -> Records {
@@ -79,7 +79,7 @@ fn balance(records: Records) -> List<Amount> {
 }
 
 test "a sale that's reported late is charged for, before or after the statement is settled" {
-  records = lapse_with_share(none)
+  records = lapse_before_a_sale()
   late = sale_with_deduction("2026-07-30")
   expect balance(with_late_sale(records, late)) == [16_000, 16_000, 0]
   expect settled(records).earlier_credit == 30_000
@@ -87,21 +87,21 @@ test "a sale that's reported late is charged for, before or after the statement 
 }
 
 test "a restoration with no gap takes the credit back, even once it's been used" {
-  var records = restored(settled(lapse_with_share(none)))
+  var records = restored(settled(lapse_before_a_sale()))
   expect balance(records) == [-30_000, 0, 0]
   records.earlier_credit = 0
   expect balance(records) == [-30_000, 0, 30_000]
 }
 
 test "a restoration with a gap takes back the credit only on the sales after the gap" {
-  var records = lapse_with_share(none)
+  var records = lapse_before_a_sale()
   records.license.patent_terms.before_grant = each(BeforeGrant.all)
   records.sales.push(sale_with_deduction("2026-10-01"))
   expect balance(restored_on(settled(records), date("2026-10-01"))) == [-30_000, 30_000, 0]
 }
 
 test "an application that's granted after a gap bears back royalties on both sides of it" {
-  var records = lapse_with_share(none)
+  var records = lapse_before_a_sale()
   records.license.patent_terms.before_grant = :back_royalties
   records.patents[0].history = []
   records.sales += [sale_with_deduction("2025-06-30"), sale_with_deduction("2026-10-01")]
@@ -115,7 +115,7 @@ test "an application that's granted after a gap bears back royalties on both sid
 }
 
 test "after a gap, a revocation goes on both entries, and a lapse on the new one alone" {
-  var records = lapse_with_share(none)
+  var records = lapse_before_a_sale()
   records.license.patent_terms.reach_back.revocation = :to_filing
   records.sales += [sale_with_deduction("2025-06-30"), sale_with_deduction("2026-12-01")]
   records = settled(restored_on(settled(records), date("2026-10-01")))

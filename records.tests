@@ -1,7 +1,7 @@
 import ./period { Frequency, PaidThrough }
 import ./royalties { recalculate }
 import ./samples {
-  change, date, event, lapse_with_share, patent_in, quarterly_records, records_of, sale_on,
+  change, date, event, lapse_before_a_sale, patent_in, quarterly_records, records_of, sale_on,
 }
 
 test "a patent gets its own changes and no others" {
@@ -127,7 +127,7 @@ test "a refusal names the record to mend" {
 
 // The one change is `status` on 2026-01-01, and the history also has `known`.
 fn with_known(known: Event, status: Status) -> Records {
-  var records = lapse_with_share(none)
+  var records = lapse_before_a_sale()
   records.patents[0].history.push(known)
   records.changes[0].status = status
   records
@@ -165,7 +165,7 @@ fn narrowing(products: Str) -> Status {
 
 // Lapses reach back 12 months, so one that's accepted late in 2026 earns a credit of 30,000.
 fn with_reaching_lapse(day: Str) -> Records {
-  var records = lapse_with_share(none)
+  var records = lapse_before_a_sale()
   records.license.patent_terms.reach_back.lapse = :months(12)
   records.changes[0].on = date(day)
   records

@@ -2,7 +2,7 @@
 import time { Date }
 import ./charge { Rate }
 import ./license { License, Minimum, Rates }
-import ./money { Money, Percent }
+import ./money { Money }
 import ./patent { Country, Event, Patent, Status }
 import ./records { Change, Records }
 import ./sale { Sale }
@@ -57,6 +57,15 @@ pub fn quarterly_sales(year: Int, net_sales: Money = 1_000_000) -> List<Sale> {
   ["03-31", "06-30", "09-30", "12-31"].map(day => sale_on("{year}-{day}", net_sales))
 }
 
+// Covers probes and sensors in the US from 2018 to 2035.
+fn patent_granted_in_2018() -> Patent {
+  Patent {
+    ..patent_in("US", [event("2018-01-01", :granted)]),
+    filed_on: date("2015-01-01"),
+    expires_on: date("2035-01-01"),
+  }
+}
+
 // A quarterly license with a minimum of 90,000, and sales in 2026 that are still to be paid for.
 pub fn quarterly_records() -> Records {
   Records {
@@ -65,13 +74,7 @@ pub fn quarterly_records() -> Records {
       minimums: [Minimum { from_year: 2025, amount: 90_000 }],
       payments: :quarterly,
     },
-    patents: [
-      Patent {
-        ..patent_in("US", [event("2018-01-01", :granted)]),
-        filed_on: date("2015-01-01"),
-        expires_on: date("2035-01-01"),
-      },
-    ],
+    patents: [patent_granted_in_2018()],
     sales: quarterly_sales(2026),
     paid_through: :year(2025),
   }
@@ -87,21 +90,16 @@ pub fn lapse_in_mid_year() -> Records {
   }
 }
 
+// With half of what's paid to others deducted, it bears 44,000 under a patent, and 14,000 without.
 pub fn sale_with_deduction(day: Str) -> Sale {
   Sale { ..sale_on(day, 1_000_000), paid_to_others: 12_000 }
 }
 
-// Half of what's paid to others is deductible under the patent, which lapsed before the one sale.
-pub fn lapse_with_share(know_how_deductible_percent: Percent?) -> Records {
+// The patent lapsed as 2026 began. That year's one sale was billed 44,000, and now earns 14,000.
+pub fn lapse_before_a_sale() -> Records {
   Records {
-    license: License { ..usual_license(), deductible_percent: 50, know_how_deductible_percent },
-    patents: [
-      Patent {
-        ..patent_in("US", [event("2018-01-01", :granted)]),
-        filed_on: date("2015-01-01"),
-        expires_on: date("2035-01-01"),
-      },
-    ],
+    license: License { ..usual_license(), deductible_percent: 50 },
+    patents: [patent_granted_in_2018()],
     changes: [change("US-1", "2026-01-01", :lapsed)],
     sales: [sale_with_deduction("2026-06-30")],
     paid_through: :year(2026),
