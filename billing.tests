@@ -1,8 +1,10 @@
+import ./license { Minimum }
 import ./money { Amount }
 import ./records { Records }
 import ./royalties { recalculate }
 import ./samples {
-  change, date, event, lapse_in_mid_year, quarterly_records, quarterly_sales, sale_on,
+  change, date, event, lapse_before_a_sale, lapse_in_mid_year, quarterly_records, quarterly_sales,
+  sale_on, sale_with_deduction,
 }
 
 fn whole(amount: Amount) -> Text { amount.text().without_trailing_zeros() }
@@ -72,6 +74,22 @@ test "empty periods have a row, to the end of the last sale's year" {
   ]
 }
 
+test "a later year's minimum is billed only once there's a sale for it, even one of 0" {
+  var records = lapse_before_a_sale()
+  records.license.payments = :quarterly
+  records.license.minimums = [Minimum { from_year: 2027, amount: 10_000 }]
+  records.license.minimum_due = :first_payment
+  expect rows(records) == [] and recalculate(records).schedule.unused == 30_000
+  records.sales.push(sale_on("2027-12-31", 0))
+  expect rows(records) == [
+    "2027-03-31 0 10000 0 10000 10000 0 30000",
+    "2027-06-30 0 0 0 0 10000 0 30000",
+    "2027-09-30 0 0 0 0 10000 0 30000",
+    "2027-12-31 0 0 0 0 10000 0 30000",
+  ]
+  expect recalculate(records).schedule.unused == 30_000
+}
+
 // What the part-paid year has paid, what it owes, and the gap.
 fn so_far(records: Records) -> (Amount, Amount, Amount) {
   year = recalculate(records).part_paid_year else panic("no year is part-paid")
@@ -118,6 +136,21 @@ test "an underpaid year catches up in its next bill, and not by arrears" {
   expect rows(records)
     == ["2026-09-30 0 60000 10000 50000 100000 0 60000", "2026-12-31 0 0 0 0 100000 0 60000"]
   expect statement.schedule.unused == 60_000
+}
+
+test "a part-paid year's excess isn't set against an earlier year's arrears" {
+  var records = lapse_before_a_sale()
+  records.license.payments = :quarterly
+  records.license.patent_terms.before_grant = :back_royalties
+  records.patents[0].history = []
+  records.changes = [change("US-1", "2026-07-01", :granted)]
+  records.sales.push(sale_with_deduction("2025-06-30"))
+  records.paid_through = :day(date("2026-06-30"))
+  records.paid_so_far = 100_000
+  statement = recalculate(records)
+  expect statement.overpaid == -30_000 and statement.arrears == 30_000
+  expect rows(records) == ["2026-09-30 0 0 0 0 100000 0 0", "2026-12-31 0 0 0 0 100000 56000 56000"]
+  expect statement.schedule.unused == 56_000
 }
 
 test "a part-paid year is in the totals by product and country, but not in the difference" {

@@ -6,7 +6,7 @@ import ./patent { BeforeGrant, Event, Patent }
 import ./records { Records }
 import ./royalties { recalculate }
 import ./sale { Sale }
-import ./samples { change, date, lapse_before_a_sale, sale_with_deduction }
+import ./samples { change, date, event, lapse_before_a_sale, sale_with_deduction }
 
 // The records for next time, as README.md says to enter them.
 pub fn settled(records: Records) -> Records {
@@ -78,12 +78,29 @@ fn balance(records: Records) -> List<Amount> {
   [statement.overpaid, statement.credit, statement.arrears]
 }
 
+fn earned(records: Records) -> List<Amount> {
+  recalculate(records).lines.map(line => line.earned())
+}
+
 test "a sale that's reported late is charged for, before or after the statement is settled" {
   records = lapse_before_a_sale()
   late = sale_with_deduction("2026-07-30")
   expect balance(with_late_sale(records, late)) == [16_000, 16_000, 0]
   expect settled(records).earlier_credit == 30_000
   expect balance(with_late_sale(settled(records), late)) == [-14_000, 16_000, 0]
+}
+
+test "a late sale in a part-paid year adds to what it owes, and not to what it has paid" {
+  var records = lapse_before_a_sale()
+  records.license.payments = :quarterly
+  records.paid_through = :day(date("2026-06-30"))
+  statement = recalculate(with_late_sale(records, sale_with_deduction("2026-03-31")))
+  part = statement.part_paid_year else panic("2026 is part-paid")
+  expect statement.overpaid == 0
+  expect part.paid_so_far == 44_000 and part.owed_so_far == 28_000
+  expect statement.schedule.payments.map(payment => payment.bill.due()) == [0, 0]
+  expect statement.schedule.payments.map(payment => payment.bill.excess()) == [0, 16_000]
+  expect statement.schedule.unused == 16_000
 }
 
 test "a restoration with no gap takes the credit back, even once it's been used" {
@@ -93,11 +110,33 @@ test "a restoration with no gap takes the credit back, even once it's been used"
   expect balance(records) == [-30_000, 0, 30_000]
 }
 
+test "a lapse's credit stands after news of an earlier revocation, until the lapse is removed" {
+  var records = lapse_before_a_sale()
+  records.license.patent_terms.reach_back.lapse = :months(12)
+  records.patents[0].history.push(event("2026-10-01", :lapsed))
+  records.earlier_credit = 30_000
+  records.changes = [change("US-1", "2026-08-01", :revoked)]
+  expect earned(records) == [14_000] and balance(records) == [0, 30_000, 0]
+  records = restored(records)
+  expect recalculate(records).lines[0].billed() == 14_000
+  expect earned(records) == [44_000] and balance(records) == [-30_000, 0, 0]
+}
+
 test "a restoration with a gap takes back the credit only on the sales after the gap" {
   var records = lapse_before_a_sale()
   records.license.patent_terms.before_grant = each(BeforeGrant.all)
   records.sales.push(sale_with_deduction("2026-10-01"))
   expect balance(restored_on(settled(records), date("2026-10-01"))) == [-30_000, 30_000, 0]
+}
+
+test "a lapse that's restored with a gap still reaches back" {
+  var records = lapse_before_a_sale()
+  records.license.patent_terms.reach_back.lapse = :months(12)
+  records.sales.push(sale_with_deduction("2026-11-30"))
+  records.changes = [change("US-1", "2026-08-01", :lapsed)]
+  expect settled(records).earlier_credit == 60_000
+  records = restored_on(settled(records), date("2026-10-01"))
+  expect earned(records) == [14_000, 44_000] and balance(records) == [-30_000, 30_000, 0]
 }
 
 test "an application that's granted after a gap bears back royalties on both sides of it" {
@@ -110,7 +149,7 @@ test "an application that's granted after a gap bears back royalties on both sid
     change("restored", "2027-01-01", :granted),
     change("US-1", "2026-01-01", :granted),
   ]
-  expect recalculate(records).lines.map(line => line.earned()) == [14_000, 44_000, 44_000]
+  expect earned(records) == [14_000, 44_000, 44_000]
   expect balance(records) == [-60_000, 0, 60_000]
 }
 

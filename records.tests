@@ -155,6 +155,12 @@ test "a change isn't in the history if its status, its products or its patent di
   records.check()
 }
 
+test "a revocation or a narrowing that's in the changes twice counts once" {
+  loss = change("US-1", "2026-01-01", each(Status.revoked, narrowing("probe")))
+  records = Records { ..lapse_before_a_sale(), changes: List.filled(each(1, 2), loss) }
+  expect recalculate(records).overpaid == 30_000
+}
+
 test "a change may correct the day of a lapse in the history" {
   expect recalculate(with_known(event("2026-10-01", :lapsed), :lapsed)).overpaid == 30_000
 }

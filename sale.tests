@@ -59,6 +59,16 @@ test "each rate has its own floor" {
   expect sale.price(usual_rates, license, []).charge.royalty == 10
 }
 
+test "what the floor keeps one sale from deducting isn't carried to another" {
+  first = Sale { ..sale_on("2026-06-30", 100_000), paid_to_others: 8000 }
+  var records = lapse_before_a_sale()
+  records.changes = []
+  records.sales = [first, sale_on("2026-09-30", 100_000)]
+  expect recalculate(records).lines.map(line => line.earned()) == [3000, 5000]
+  records.sales = [Sale { ..first, net_sales: 200_000 }]
+  expect recalculate(records).lines.map(line => line.earned()) == [6000]
+}
+
 // What follows is about the share that's deducted at the know-how rate.
 
 fn lapse_with_share(know_how_share: Percent?) -> Records {
