@@ -148,39 +148,33 @@ pub fn Patent.covers(self, terms: Terms, product: Str, country: Str, day: Date) 
       and @counts_on(day, terms.before_grant, product)
       and every event in @history { not event.ends_cover_on(day, terms, product) })
 
-  @country == country
-    and @filed_on <= day <= @expires_on
-    and @products.has(product)
+  @is_in_scope(product, country, day)
     and @has_begun(terms, product, day)
     and not @is_lost(terms, product, day)
 }
 
 // Whether it would use this patent but for its losses. A product that the grant left out had no
-// patent to lose.
+// patent to lose, unless applications bear the patent rate.
 pub fn Patent.would_cover(self, terms: Terms, product: Str, country: Str, day: Date) -> Bool {
   claim result
-    == (@without_losses().covers(terms, product, country, day) and not @leaves_out(product, terms))
+    == (@without_losses().covers(terms, product, country, day)
+      and (terms.before_grant is :patent_rate or not @leaves_out(product)))
 
-  @country == country
-    and @filed_on <= day <= @expires_on
-    and @products.has(product)
-    and match terms.before_grant {
-      :know_how_rate => @history.any(
-        event => event.status is :granted
-          and event.on <= day
-          and not @was_dropped(product, event.on)
-      )
-      :patent_rate | :back_royalties => @has_begun(terms, product, day)
-    }
+  // Only under back royalties does `has_begun` ask what was granted. That's enough for `covers`,
+  // whose `is_lost` finds the same narrowing, and looking twice is slow on a long history.
+  @is_in_scope(product, country, day)
+    and (terms.before_grant is not :know_how_rate or @is_granted_for(product))
+    and @has_begun(terms, product, day)
 }
 
 pub spec fn Patent.without_losses(self) -> Patent {
   Patent { ..self, history: @history.filter(event => event.status is :granted) }
 }
 
-// Whether the license counts only what's granted, and nothing was granted for this product.
-pub spec fn Patent.leaves_out(self, product: Str, terms: Terms) -> Bool {
-  terms.before_grant is not :patent_rate and every grant in @history {
+// Whether nothing was granted for the product, since it was narrowed out by the day of the grant,
+// or there's no grant yet. This is the claims' one definition of a product that's left out.
+pub spec fn Patent.leaves_out(self, product: Str) -> Bool {
+  every grant in @history {
     if grant.status is :granted {
       any event in @history { event.narrows_out(product) and event.on <= grant.on }
     }
@@ -196,13 +190,7 @@ pub spec fn Patent.counts_on(self, day: Date, before_grant: BeforeGrant, product
   match before_grant {
     :know_how_rate => any grant in @history { grant.status is :granted and grant.on <= day }
     :patent_rate => true
-    :back_royalties => any grant in @history {
-      grant.status is :granted and every loss in @history {
-        if loss.status is :narrowed_to_exclude(excluded) and excluded.has(product) {
-          grant.on < loss.on
-        }
-      }
-    }
+    :back_royalties => not @leaves_out(product)
   }
 }
 
@@ -216,21 +204,30 @@ pub spec fn Event.ends_cover_on(self, day: Date, terms: Terms, product: Str) -> 
   }
 }
 
+// It's inline because it runs for each pair of a sale and a patent.
+inline fn Patent.is_in_scope(self, product: Str, country: Str, day: Date) -> Bool {
+  @country == country and @filed_on <= day <= @expires_on and @products.has(product)
+}
+
 fn Patent.has_begun(self, terms: Terms, product: Str, day: Date) -> Bool {
   match terms.before_grant {
     :know_how_rate => @history.any(event => event.status is :granted and event.on <= day)
     :patent_rate => true
-    :back_royalties =>
-      @history.any(event => event.status is :granted and not @was_dropped(product, event.on))
+    :back_royalties => @is_granted_for(product)
   }
 }
 
-// Whether the grant left the product out. A lapse or a revocation on that day follows the grant.
-fn Patent.was_dropped(self, product: Str, granted_on: Date) -> Bool {
+// On the day of the grant, a narrowing comes before it, and a lapse or a revocation after it.
+fn Patent.is_granted_for(self, product: Str) -> Bool {
+  claim result == not @leaves_out(product)
+
   @history.any(
-    event => event.status is :narrowed_to_exclude(products)
-      and event.on <= granted_on
-      and products.has(product)
+    grant => grant.status is :granted
+      and not @history.any(
+        event => event.status is :narrowed_to_exclude(products)
+          and event.on <= grant.on
+          and products.has(product)
+      )
   )
 }
 

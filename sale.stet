@@ -51,13 +51,8 @@ fn Sale.would_be_covered_by(self, patent: Patent, license: License) -> Bool {
 }
 
 fn Sale.is_within(self, territory: Territory, covers: pure fn(Str, Date) -> Bool) -> Bool {
-  where_made = covers(@made_in, @made_on else @sold_on)
-  where_sold = covers(@sold_in, @sold_on)
-  match territory {
-    :made_or_sold => where_made or where_sold
-    :made => where_made
-    :sold => where_sold
-  }
+  (territory is not :sold and covers(@made_in, @made_on else @sold_on))
+    or (territory is not :made and covers(@sold_in, @sold_on))
 }
 
 // `rates` are the license's for this sale's product.
@@ -146,5 +141,5 @@ pub spec fn Sale.has_patent_but_for_losses(self, patents: [Patent], license: Lic
 
 pub spec fn Sale.is_covered_but_for_losses(self, patent: Patent, license: License) -> Bool {
   @is_covered_by(patent.without_losses(), license)
-    and not patent.leaves_out(@product, license.patent_terms)
+    and (license.patent_terms.before_grant is :patent_rate or not patent.leaves_out(@product))
 }
