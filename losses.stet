@@ -1,5 +1,4 @@
 // What losses can do to a statement. This module has only proofs.
-import time { Date }
 import ./charge { a_larger_share_never_costs_more, a_lower_rate_never_costs_more, deductible }
 import ./license { License }
 import ./line { Line, line_for }
@@ -101,18 +100,7 @@ pub proof fn more_losses_never_cost_the_manufacturer(records: Records, more: Rec
 // The price of a sale stays just as it was, unless one of the new losses bears on it.
 pub proof fn more_losses_spare_other_sales(records: Records, more: Records, at: Size) {
   require has_more_losses(more, records), at < records.sales.size
-  require every change in more.changes {
-    records.changes.has(change) or every patent in records.patents_now() {
-      if patent.id == change.patent {
-        not bears_on(
-          Event { on: change.on, status: change.status },
-          patent,
-          records.sales[at],
-          records.license.patent_terms,
-        )
-      }
-    }
-  }
+  require not may_reprice(records.sales[at], more, records)
 
   claim if recalculate(records) returns statement and recalculate(more) returns revised {
     revised.lines[at] == statement.lines[at]
@@ -130,6 +118,20 @@ pub proof fn more_losses_spare_other_sales(records: Records, more: Records, at: 
       records.patents_now(),
       more.patents_now(),
     )
+  }
+}
+
+pub spec fn may_reprice(sale: Sale, more: Records, records: Records) -> Bool {
+  any change in more.changes {
+    not records.changes.has(change) and any patent in records.patents_now() {
+      patent.id == change.patent
+        and bears_on(
+          Event { on: change.on, status: change.status },
+          patent,
+          sale,
+          records.license.patent_terms,
+        )
+    }
   }
 }
 
@@ -172,59 +174,29 @@ pub proof fn a_fallen_patent_refunds_no_earlier_sale(records: Records, more: Rec
   more_losses_spare_other_sales(records, more, at)
 }
 
-// When the changes are all losses, no sale's royalty is higher with them than without.
-pub proof fn losses_never_raise_a_royalty(records: Records, now: List<Patent>, sale: Sale) {
-  require now == records.patents_now()
+// Where the changes are all losses, the same two rules hold between a line's own two prices, with
+// the same exceptions. That's so for any sale, even if the records would give no statement.
+pub proof fn the_same_rules_hold_within_a_line(unchanged: Records, records: Records, sale: Sale) {
+  require has_more_losses(records, unchanged), unchanged.changes.size == 0
   require records.license.products.has(sale.product)
-  require every change in records.changes { change.status is not :granted }
-  require if dropping_can_cost_more(records.license) {
-    every patent in records.patents {
-      every change in records.changes {
-        change.patent != patent.id
-          or not drops_by_grant(
-            Event { on: change.on, status: change.status },
-            patent,
-            sale.product,
-          )
-      }
+
+  claim if unchanged.patents_now() returns _ and records.patents_now() returns now {
+    line = line_for(sale, records.license, records.patents, now)
+    (may_raise(sale, records, unchanged) or line.after.charge.royalty <= line.before.charge.royalty)
+      and (may_reprice(sale, records, unchanged) or line.after == line.before)
+  }
+
+  if unchanged.patents_now() returns patents and records.patents_now() returns now {
+    prove patents == records.patents
+    the_patents_lose_more(unchanged, records)
+    if not may_raise(sale, records, unchanged) {
+      the_patents_keep_what_was_granted(unchanged, records, sale)
+      weaker_patents_never_cost_more(sale, records.license, patents, now)
     }
-  }
 
-  spec line = line_for(sale, records.license, records.patents, now)
-  claim line.after.charge.royalty <= line.before.charge.royalty
-
-  weaker_patents_never_cost_more(sale, records.license, records.patents, now)
-}
-
-// Nor do they change a sale that came before them all, unless the license reaches back.
-pub proof fn losses_spare_an_earlier_sale(records: Records, now: List<Patent>, sale: Sale) {
-  spec terms = records.license.patent_terms
-
-  require now == records.patents_now()
-  require records.license.products.has(sale.product)
-  require every change in records.changes {
-    change.status is not :granted
-      and sale.sold_on < change.on
-      and terms.reach_of(change.status) is :no
-  }
-
-  require if terms.before_grant is :back_royalties {
-    every patent in records.patents {
-      every change in records.changes {
-        if change.patent == patent.id { is_only_granted_before(patent, change.on) }
-      }
+    if not may_reprice(sale, records, unchanged) {
+      a_spared_sale_costs_the_same(sale, records.license, patents, now)
     }
-  }
-
-  spec line = line_for(sale, records.license, records.patents, now)
-  claim line.after.charge == line.before.charge
-
-  a_spared_sale_costs_the_same(sale, records.license, records.patents, now)
-}
-
-pub spec fn is_only_granted_before(patent: Patent, day: Date) -> Bool {
-  every event in patent.history {
-    if event.status is :granted { event.on < day }
   }
 }
 

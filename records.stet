@@ -185,13 +185,6 @@ pub fn Records.check(self) fails Problem {
   // Sound records are always accepted, and no others are.
   claim succeeds == @is_sound()
 
-  claim if succeeds {
-    every at, sale in @sales {
-      @license.products.has(sale.product)
-        and every earlier in @sales[..at] { earlier.id != sale.id }
-    }
-  }
-
   var patent_ids = Set<Str>()
   for at, patent in @patents {
     invariant every done in @patents[..at] { patent_ids.has(done.id) }
