@@ -16,27 +16,25 @@ pub spec fn has_more_losses(more: Records, records: Records) -> Bool {
     }
 }
 
-// The one way that a new change may raise a sale's royalty. It narrows the product out by the day
-// of the grant, so that no patent is lost, and the know-how share is the smaller.
+// Whether the weaker patent's losses take the product out of a grant that had it. A patent with no
+// grant leaves it out either way, so it's never newly left out of one.
+pub spec fn is_newly_left_out(product: Str, patent: Patent, weaker: Patent) -> Bool {
+  weaker.leaves_out(product) and not patent.leaves_out(product)
+}
+
+// The one way that new losses may raise a sale's royalty. They leave its product out of a grant, so
+// that no patent is lost, and the know-how share is the smaller.
 pub spec fn may_raise(sale: Sale, more: Records, records: Records) -> Bool {
-  dropping_can_cost_more(records.license) and any change in more.changes {
-    not records.changes.has(change) and any patent in records.patents_now() {
-      patent.id == change.patent
-        and drops_by_grant(Event { on: change.on, status: change.status }, patent, sale.product)
-    }
+  leaving_out_can_cost_more(records.license) and any at, patent in records.patents_now() {
+    more.patents_now().get(at) is some(weaker) and is_newly_left_out(sale.product, patent, weaker)
   }
 }
 
 // Where applications bear the patent rate, narrowing one is a loss like any other.
-pub spec fn dropping_can_cost_more(license: License) -> Bool {
+pub spec fn leaving_out_can_cost_more(license: License) -> Bool {
   license.patent_terms.before_grant is not :patent_rate
     and license.know_how_deductible_percent is some(share)
     and share < license.deductible_percent
-}
-
-pub spec fn drops_by_grant(event: Event, patent: Patent, product: Str) -> Bool {
-  event.narrows_out(product)
-    and any grant in patent.history { grant.status is :granted and event.on <= grant.on }
 }
 
 // Whatever grants and losses the records have already, more losses never raise a royalty.
@@ -57,7 +55,6 @@ pub proof fn more_losses_never_raise_a_royalty(records: Records, more: Records) 
         or revised.lines[at].after.charge.royalty <= statement.lines[at].after.charge.royalty
     } by {
       if not may_raise(sale, more, records) {
-        the_patents_keep_what_was_granted(records, more, sale)
         weaker_patents_never_cost_more(
           sale,
           records.license,
@@ -108,10 +105,6 @@ pub proof fn more_losses_spare_other_sales(records: Records, more: Records, at: 
 
   if recalculate(records) returns _ and recalculate(more) returns _ {
     the_patents_lose_more(records, more)
-    prove every i, patent in records.patents_now() {
-      is_spared(records.sales[at], records.license.patent_terms, patent, more.patents_now()[i])
-    }
-
     a_spared_sale_costs_the_same(
       records.sales[at],
       records.license,
@@ -122,35 +115,35 @@ pub proof fn more_losses_spare_other_sales(records: Records, more: Records, at: 
 }
 
 pub spec fn may_reprice(sale: Sale, more: Records, records: Records) -> Bool {
-  any change in more.changes {
-    not records.changes.has(change) and any patent in records.patents_now() {
-      patent.id == change.patent
-        and bears_on(
-          Event { on: change.on, status: change.status },
-          patent,
-          sale,
-          records.license.patent_terms,
-        )
-    }
+  any at, patent in records.patents_now() {
+    more.patents_now().get(at) is some(weaker)
+      and new_losses_bear_on(sale, records.license.patent_terms, patent, weaker)
   }
 }
 
 // A loss bears only on its own products and country, and on an earlier sale only if the license
-// says so.
-pub spec fn bears_on(loss: Event, patent: Patent, sale: Sale, terms: Terms) -> Bool {
-  is_reached = match terms.reach_of(loss.status) {
+// says so. But back royalties are only for what's granted, so a product that's left out has none.
+pub spec fn new_losses_bear_on(sale: Sale, terms: Terms, patent: Patent, weaker: Patent) -> Bool {
+  is_reached = any loss in weaker.history {
+    not patent.history.has(loss) and reaches(loss, sale, terms)
+  }
+
+  loses_back_royalties =
+    terms.before_grant is :back_royalties and is_newly_left_out(sale.product, patent, weaker)
+
+  patent.products.has(sale.product)
+    and (patent.country == sale.made_in or patent.country == sale.sold_in)
+    and (is_reached or loses_back_royalties)
+}
+
+pub spec fn reaches(loss: Event, sale: Sale, terms: Terms) -> Bool {
+  reaches_back = match terms.reach_of(loss.status) {
     :no => false
     :months(count) => is_within_months(sale.sold_on, count, loss.on)
     :to_filing => true
   }
 
-  // Back royalties are only for what's granted, so a product that the grant leaves out has none.
-  is_left_out = terms.before_grant is :back_royalties and drops_by_grant(loss, patent, sale.product)
-
-  patent.products.has(sale.product)
-    and loss.is_loss_of(sale.product)
-    and (patent.country == sale.made_in or patent.country == sale.sold_in)
-    and (loss.on <= sale.sold_on or is_reached or is_left_out)
+  loss.is_loss_of(sale.product) and (loss.on <= sale.sold_on or reaches_back)
 }
 
 // Where a lapse or a revocation doesn't reach back, no other term lets it touch an earlier sale.
@@ -171,7 +164,18 @@ pub proof fn a_fallen_patent_refunds_no_earlier_sale(records: Records, more: Rec
     revised.lines[at] == statement.lines[at]
   }
 
-  more_losses_spare_other_sales(records, more, at)
+  if recalculate(records) returns _ and recalculate(more) returns _ {
+    spec sale = records.sales[at]
+    spec terms = records.license.patent_terms
+    the_patents_lose_more(records, more)
+    prove every i, patent in records.patents_now() {
+      not new_losses_bear_on(sale, terms, patent, more.patents_now()[i])
+    } by {
+      a_later_fall_bears_on_nothing(sale, terms, patent, more.patents_now()[i])
+    }
+
+    more_losses_spare_other_sales(records, more, at)
+  }
 }
 
 // Where the changes are all losses, the same two rules hold between a line's own two prices, with
@@ -190,7 +194,6 @@ pub proof fn the_same_rules_hold_within_a_line(unchanged: Records, records: Reco
     prove patents == records.patents
     the_patents_lose_more(unchanged, records)
     if not may_raise(sale, records, unchanged) {
-      the_patents_keep_what_was_granted(unchanged, records, sale)
       weaker_patents_never_cost_more(sale, records.license, patents, now)
     }
 
@@ -229,18 +232,11 @@ pub proof fn a_product_that_the_grant_leaves_out_was_never_listed(
   }
 }
 
-// The patents are the same, except that some which narrowed the product out don't list it at all.
+// The patents are the same, except that some which leave the product out don't list it at all.
 pub spec fn are_unlisted(product: Text, patents: [Patent], unlisted: [Patent]) -> Bool {
   unlisted.size == patents.size and every at, patent in patents {
     unlisted[at] == patent
-      or (is_narrowed_out(product, patent) and not unlisted[at].products.has(product))
-  }
-}
-
-pub spec fn is_narrowed_out(product: Text, patent: Patent) -> Bool {
-  any event in patent.history {
-    event.narrows_out(product)
-      and every grant in patent.history { grant.status is not :granted or event.on <= grant.on }
+      or (patent.leaves_out(product) and not unlisted[at].products.has(product))
   }
 }
 
@@ -257,29 +253,11 @@ spec fn are_weaker(weaker: [Patent], patents: [Patent]) -> Bool {
   weaker.size == patents.size and every at, patent in patents { is_weaker(weaker[at], patent) }
 }
 
-// None of the weaker patent's new events narrows the product out by the day of the grant.
-spec fn keeps_granted(product: Str, patent: Patent, weaker: Patent) -> Bool {
-  every event in weaker.history {
-    patent.history.has(event) or not drops_by_grant(event, patent, product)
-  }
-}
-
 proof fn the_patents_lose_more(records: Records, more: Records) {
   require has_more_losses(more, records)
 
   claim if records.patents_now() returns patents and more.patents_now() returns weaker {
     are_weaker(weaker, patents)
-  }
-}
-
-proof fn the_patents_keep_what_was_granted(records: Records, more: Records, sale: Sale) {
-  require has_more_losses(more, records)
-
-  claim if records.patents_now() returns patents
-      and more.patents_now() returns weaker
-      and dropping_can_cost_more(records.license)
-      and not may_raise(sale, more, records) {
-    every at, patent in patents { keeps_granted(sale.product, patent, weaker[at]) }
   }
 }
 
@@ -303,7 +281,7 @@ proof fn a_patent_would_cover_the_same(
   require is_weaker(weaker, patent)
 
   claim if license.patent_terms.before_grant is :patent_rate
-      or keeps_granted(sale.product, patent, weaker) {
+      or not is_newly_left_out(sale.product, patent, weaker) {
     sale.is_covered_but_for_losses(weaker, license)
       == sale.is_covered_but_for_losses(patent, license)
   }
@@ -318,8 +296,8 @@ proof fn weaker_patents_never_cost_more(
   weaker: [Patent],
 ) {
   require are_weaker(weaker, patents)
-  require if dropping_can_cost_more(license) {
-    every at, patent in patents { keeps_granted(sale.product, patent, weaker[at]) }
+  require if leaving_out_can_cost_more(license) {
+    every at, patent in patents { not is_newly_left_out(sale.product, patent, weaker[at]) }
   }
 
   claim if license.products.get(sale.product) is some(rates) {
@@ -375,10 +353,14 @@ proof fn lower_royalties_add_up_to_less(year: Int, lines: [Line], lower: [Line])
   claim earned_in(year, lower) <= earned_in(year, lines)
 }
 
-spec fn is_spared(sale: Sale, terms: Terms, patent: Patent, weaker: Patent) -> Bool {
-  every loss in weaker.history {
-    patent.history.has(loss) or not bears_on(loss, patent, sale, terms)
+proof fn a_later_fall_bears_on_nothing(sale: Sale, terms: Terms, patent: Patent, weaker: Patent) {
+  require is_weaker(weaker, patent)
+  require every loss in weaker.history {
+    patent.history.has(loss)
+      or (loss.status is :lapsed | :revoked and not reaches(loss, sale, terms))
   }
+
+  claim not new_losses_bear_on(sale, terms, patent, weaker)
 }
 
 // The two patents are alike in whether they cover the sale, and in whether they would but for
@@ -413,7 +395,8 @@ proof fn a_spared_sale_keeps_its_cover(
   patent: Patent,
   weaker: Patent,
 ) {
-  require is_weaker(weaker, patent), is_spared(sale, license.patent_terms, patent, weaker)
+  require is_weaker(weaker, patent),
+    not new_losses_bear_on(sale, license.patent_terms, patent, weaker)
 
   claim are_alike(sale, license, patent, weaker)
 }
@@ -425,7 +408,9 @@ proof fn a_spared_sale_costs_the_same(
   weaker: [Patent],
 ) {
   require are_weaker(weaker, patents)
-  require every at, patent in patents { is_spared(sale, license.patent_terms, patent, weaker[at]) }
+  require every at, patent in patents {
+    not new_losses_bear_on(sale, license.patent_terms, patent, weaker[at])
+  }
 
   claim if license.products.get(sale.product) is some(rates) {
     sale.price(rates, license, weaker) == sale.price(rates, license, patents)

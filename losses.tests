@@ -41,7 +41,7 @@ test "one more revocation reaches back the license's twelve months, and no furth
   expect savings_from(change("US-2", "2027-07-01", :revoked)) == ["forecast-27 50000.00"]
 }
 
-test "a product that's dropped by the day of a late grant forfeits its back royalties" {
-  dropped = change("JP-1", each("2025-01-01", "2026-08-20"), :narrowed_to_exclude(["sensor"]))
-  expect savings_from(dropped) == ["24-2 5000.00"]
+test "a product that a late grant leaves out forfeits its back royalties" {
+  narrowing = change("JP-1", each("2025-01-01", "2026-08-20"), :narrowed_to_exclude(["sensor"]))
+  expect savings_from(narrowing) == ["24-2 5000.00"]
 }
