@@ -42,7 +42,11 @@ pub spec fn billed_through(year: Int, through: Int, lines: [Line]) -> Int {
 
 // A year is part-paid unless `paid_through` ends one. Only a minimum that's due at the first
 // payment is in what it has paid or owes.
-pub spec fn is_right_part(part_paid: PartPaidYear?, records: Records, lines: [Line]) -> Bool {
+pub spec fn is_part_paid_year_of(
+  part_paid: PartPaidYear?,
+  records: Records,
+  lines: [Line],
+) -> Bool {
   last_paid = records.paid_through.last_day()
   some(part) = part_paid else return last_paid.month == 12
   minimum: Money = if records.license.minimum_due is :first_payment {
@@ -61,7 +65,7 @@ pub spec fn is_right_part(part_paid: PartPaidYear?, records: Records, lines: [Li
 }
 
 // The bill is for one of the license's periods, with that period's sales and its year's minimum.
-pub spec fn is_right_bill(bill: Bill, lines: [Line], license: License) -> Bool {
+pub spec fn bills_its_own_period(bill: Bill, lines: [Line], license: License) -> Bool {
   months_before = bill.last_month - license.payments.months
   license.payments.period_end(bill.last_month) == bill.last_month
     and bill.earned.units == earned_between(bill.year, months_before, bill.last_month, lines)
@@ -71,14 +75,14 @@ pub spec fn is_right_bill(bill: Bill, lines: [Line], license: License) -> Bool {
 }
 
 // The bill is for the first period after `paid_through`, and starts from what's been paid so far.
-pub spec fn is_first(bill: Bill, records: Records, part_paid: PartPaidYear?) -> Bool {
+pub spec fn follows_paid_through(bill: Bill, records: Records, part_paid: PartPaidYear?) -> Bool {
   bill.year == records.paid_through.open_year()
     and bill.last_month == records.paid_through.months_paid() + records.license.payments.months
     and bill.paid_before == (part_paid?.paid_so_far else 0)
 }
 
 // The bill is for the very next period, and carries on from the earlier one if it's in that year.
-pub spec fn is_next(bill: Bill, earlier: Bill, payments: Frequency) -> Bool {
+pub spec fn follows_bill(bill: Bill, earlier: Bill, payments: Frequency) -> Bool {
   if earlier.last_month == 12 {
     bill.year == earlier.year + 1 and bill.last_month == payments.months and bill.paid_before == 0
   } else {
@@ -90,12 +94,12 @@ pub spec fn is_next(bill: Bill, earlier: Bill, payments: Frequency) -> Bool {
 }
 
 pub spec fn are_in_turn(bills: [Bill], payments: Frequency) -> Bool {
-  every at in 1..bills.size { is_next(bills[at], bills[at - 1], payments) }
+  every at in 1..bills.size { follows_bill(bills[at], bills[at - 1], payments) }
 }
 
 internal fn part_paid_year(records: Records, lines: [Line]) -> PartPaidYear? {
   claim if fails { are_too_large(lines) }
-  claim if succeeds { is_right_part(result, records, lines) }
+  claim if succeeds { is_part_paid_year_of(result, records, lines) }
 
   if records.paid_through.months_paid() == 0 { return none }
   Date { year, month: last_month, .. } = records.paid_through.last_day()
@@ -132,12 +136,12 @@ internal fn coming_bills(
   last_year: Year,
 ) -> List<Bill> {
   proved require records.license.payments.has_period_ending(records.paid_through.last_day())
-  proved require is_right_part(part_paid, records, lines)
+  proved require is_part_paid_year_of(part_paid, records, lines)
 
   claim if fails { are_too_large(lines) }
   claim if succeeds {
     are_in_turn(result, records.license.payments)
-      and every bill in result { is_right_bill(bill, lines, records.license) }
+      and every bill in result { bills_its_own_period(bill, lines, records.license) }
   }
 
   claim if succeeds {
@@ -145,7 +149,7 @@ internal fn coming_bills(
       result.size == 0
     } else {
       result.size > 0
-        and is_first(result[0], records, part_paid)
+        and follows_paid_through(result[0], records, part_paid)
         and result[result.size - 1].year == last_year
         and result[result.size - 1].last_month == 12
     }
@@ -169,11 +173,11 @@ internal fn coming_bills(
     invariant earned_before.units == earned_between(year, 0, month, lines)
     invariant bills.size <= 12 * year + month
     invariant are_in_turn(bills, license.payments)
-    invariant every bill in bills { is_right_bill(bill, lines, license) }
+    invariant every bill in bills { bills_its_own_period(bill, lines, license) }
 
     // The loop stands at the end of its last bill, or at `paid_through` before it has made one.
     invariant if bills.last() is some(last) {
-      is_first(bills[0], records, part_paid)
+      follows_paid_through(bills[0], records, part_paid)
         and records.paid_through.open_year() <= last.year <= last_year
         and if last.last_month == 12 {
           year == last.year + 1 and month == 0 and paid_before == 0
@@ -205,8 +209,8 @@ internal fn coming_bills(
       paid_before,
     }
 
-    prove is_right_bill(bill, lines, license)
-    prove if bills.last() is some(last) { is_next(bill, last, license.payments) }
+    prove bills_its_own_period(bill, lines, license)
+    prove if bills.last() is some(last) { follows_bill(bill, last, license.payments) }
     bills.push(bill)
     if last_month < 12 {
       month = last_month

@@ -3,7 +3,7 @@ import time { Date, month_length }
 import ./billing { billed_through }
 import ./line { Line }
 import ./records { Records }
-import ./royalties { Statement, billed_in, recalculate }
+import ./royalties { Statement, billed_in_year, recalculate }
 
 // `next` is what README.md says to enter. Each late sale is added with nothing billed, and the
 // patents are edited in any way, but only if every paid sale gives what it was billed.
@@ -33,8 +33,10 @@ pub proof fn a_correction_leaves_what_was_paid(records: Records, next: Records) 
       and recalculate(next) returns corrected {
     corrected.part_paid_year?.paid_so_far == statement.part_paid_year?.paid_so_far
       and every year in corrected.years {
-        year.paid.units
-          == max(billed_in(year.year, statement.lines), records.license.minimum_in(year.year).units)
+        year.paid.units == max(
+          billed_in_year(year.year, statement.lines),
+          records.license.minimum_in(year.year).units,
+        )
       }
   }
 
@@ -45,7 +47,7 @@ pub proof fn a_correction_leaves_what_was_paid(records: Records, next: Records) 
     prove every at, line in corrected.lines { line.sale == next.sales[at] }
     prove are_billed_alike(corrected.lines, statement.lines, last_paid)
     prove every year in corrected.years {
-      billed_in(year.year, corrected.lines) == billed_in(year.year, statement.lines)
+      billed_in_year(year.year, corrected.lines) == billed_in_year(year.year, statement.lines)
     } by {
       paid_sales_add_up_alike(year.year, corrected.lines, statement.lines, last_paid)
     }
@@ -70,7 +72,7 @@ proof fn paid_sales_add_up_alike(year: Int, corrected: [Line], lines: [Line], la
   require last_paid.day == month_length(last_paid.year, last_paid.month)
 
   claim if year < last_paid.year or (year == last_paid.year and last_paid.month == 12) {
-    billed_in(year, corrected) == billed_in(year, lines)
+    billed_in_year(year, corrected) == billed_in_year(year, lines)
   }
 
   claim if year == last_paid.year {

@@ -4,7 +4,7 @@ import ./license { License }
 import ./line { Line, line_for }
 import ./patent { Event, Patent, Terms, is_within_months }
 import ./records { Records }
-import ./royalties { billed_in, earned_in, recalculate }
+import ./royalties { billed_in_year, earned_in_year, recalculate }
 import ./sale { Sale }
 
 // `more` is `records` with one loss or several entered anywhere among its changes.
@@ -349,8 +349,8 @@ proof fn lower_royalties_add_up_to_less(year: Int, lines: [Line], lower: [Line])
       and lower[at].after.charge.royalty <= line.after.charge.royalty
   }
 
-  claim billed_in(year, lower) == billed_in(year, lines)
-  claim earned_in(year, lower) <= earned_in(year, lines)
+  claim billed_in_year(year, lower) == billed_in_year(year, lines)
+  claim earned_in_year(year, lower) <= earned_in_year(year, lines)
 }
 
 proof fn a_later_fall_bears_on_nothing(sale: Sale, terms: Terms, patent: Patent, weaker: Patent) {

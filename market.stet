@@ -27,19 +27,19 @@ spec fn is_in(sale: Sale, key: MarketKey, paid_through: Date) -> Bool {
   sale.sold_on <= paid_through and (sale.product[..], sale.made_in[..], sale.sold_in[..]) == key
 }
 
-spec fn billed_in(key: MarketKey, lines: [Line], paid_through: Date) -> Int {
+spec fn billed_in_market(key: MarketKey, lines: [Line], paid_through: Date) -> Int {
   lines.sum(line => if is_in(line.sale, key, paid_through) { line.billed().units } else { 0 })
 }
 
-spec fn earned_in(key: MarketKey, lines: [Line], paid_through: Date) -> Int {
+spec fn earned_in_market(key: MarketKey, lines: [Line], paid_through: Date) -> Int {
   lines.sum(line => if is_in(line.sale, key, paid_through) { line.earned().units } else { 0 })
 }
 
 // Each market is listed once and adds up its own sales, and every paid sale is in one of them.
 pub spec fn are_markets_of(all: [Market], lines: [Line], paid_through: Date) -> Bool {
   (every at, market in all {
-    market.billed.units == billed_in(market.key(), lines, paid_through)
-      and market.earned.units == earned_in(market.key(), lines, paid_through)
+    market.billed.units == billed_in_market(market.key(), lines, paid_through)
+      and market.earned.units == earned_in_market(market.key(), lines, paid_through)
       and every earlier in all[..at] { earlier.key() != market.key() }
   })
     and every line in lines {
@@ -57,8 +57,9 @@ internal fn markets(lines: [Line], paid_through: Date) -> List<Market> {
   for at, line in lines {
     invariant every key, market in by_key { key == market.key() }
     invariant every key: MarketKey {
-      (by_key.get(key)?.billed else 0).units == billed_in(key, lines[..at], paid_through)
-        and (by_key.get(key)?.earned else 0).units == earned_in(key, lines[..at], paid_through)
+      (by_key.get(key)?.billed else 0).units == billed_in_market(key, lines[..at], paid_through)
+        and (by_key.get(key)?.earned else 0).units
+          == earned_in_market(key, lines[..at], paid_through)
     }
 
     invariant every done in lines[..at] {

@@ -1,11 +1,11 @@
 // What a schedule's payments come to in each year. This module has only proofs.
 import time { Year }
-import ./billing { earned_between, is_next, is_right_bill }
+import ./billing { earned_between, follows_bill, bills_its_own_period }
 import ./credit { Payment }
 import ./license { License }
 import ./line { Line }
 import ./records { Records }
-import ./royalties { Statement, earned_in, recalculate }
+import ./royalties { Statement, earned_in_year, recalculate }
 
 pub spec fn cash_in(year: Int, payments: [Payment]) -> Int {
   payments.sum(payment => if payment.bill.year == year { payment.cash.units } else { 0 })
@@ -38,7 +38,7 @@ pub spec fn is_paid_exactly(
 ) -> Bool {
   minimum = license.minimum_in(year).units
   cash = already + cash_in(year, payments) - excess_in(year, payments)
-  cash + credit_in(year, payments) == max(earned_in(year, lines), minimum) and cash >= minimum
+  cash + credit_in(year, payments) == max(earned_in_year(year, lines), minimum) and cash >= minimum
 }
 
 pub proof fn periods_never_change_what_a_year_costs(records: Records, year: Year) {
@@ -71,17 +71,17 @@ spec fn keeps_minimum(payment: Payment) -> Bool {
 }
 
 proof fn twelve_months_make_a_year(year: Int, lines: [Line]) {
-  claim earned_between(year, 0, 12, lines) == earned_in(year, lines)
+  claim earned_between(year, 0, 12, lines) == earned_in_year(year, lines)
 }
 
 proof fn a_year_adds_up(year: Year, payments: [Payment], lines: [Line], license: License) {
   require payments.size > 0
   require every payment in payments {
-    keeps_minimum(payment) and is_right_bill(payment.bill, lines, license)
+    keeps_minimum(payment) and bills_its_own_period(payment.bill, lines, license)
   }
 
   require every at in 1..payments.size {
-    is_next(payments[at].bill, payments[at - 1].bill, license.payments)
+    follows_bill(payments[at].bill, payments[at - 1].bill, license.payments)
   }
 
   spec first = payments[0].bill

@@ -4,7 +4,8 @@ pub module
 import json { Json }
 import time { Year }
 import ./billing {
-  PartPaidYear, coming_bills, is_first, is_next, is_right_bill, is_right_part, part_paid_year,
+  PartPaidYear, coming_bills, follows_paid_through, follows_bill, bills_its_own_period,
+  is_part_paid_year_of, part_paid_year,
 }
 import ./credit { Bill, Schedule, schedule }
 import ./license { License }
@@ -74,7 +75,7 @@ pub fn recalculate(records: Records) -> Statement fails Problem | money.TooLarge
   }
 
   claim if succeeds {
-    every year in result.years { is_right(year, result.lines, records.license) }
+    every year in result.years { is_total_of_its_year(year, result.lines, records.license) }
   }
 
   // Those years are listed once each, and leave out no sale before the open year.
@@ -93,16 +94,22 @@ pub fn recalculate(records: Records) -> Statement fails Problem | money.TooLarge
           + result.schedule.unused.units
   }
 
-  claim if succeeds { is_right_part(result.part_paid_year, records, result.lines) }
+  claim if succeeds {
+    is_part_paid_year_of(result.part_paid_year, records, result.lines)
+  }
 
   // The schedule has each later period in turn, with its own sales and what its year has paid.
   claim if succeeds {
     every at, payment in result.schedule.payments {
-      is_right_bill(payment.bill, result.lines, records.license)
+      bills_its_own_period(payment.bill, result.lines, records.license)
         and if at == 0 {
-          is_first(payment.bill, records, result.part_paid_year)
+          follows_paid_through(payment.bill, records, result.part_paid_year)
         } else {
-          is_next(payment.bill, result.schedule.payments[at - 1].bill, records.license.payments)
+          follows_bill(
+            payment.bill,
+            result.schedule.payments[at - 1].bill,
+            records.license.payments,
+          )
         }
     }
   }
@@ -163,7 +170,7 @@ pub fn recalculate(records: Records) -> Statement fails Problem | money.TooLarge
   proof royalties_are_within_sales(records.sales, lines)
   totals = totals_by_year(lines)
   years = paid_years(totals, records.license, records.paid_through.open_year() - 1)
-  prove every year in years { is_right(year, lines, records.license) }
+  prove every year in years { is_total_of_its_year(year, lines, records.license) }
   proof years_fit(records, lines, years)
   overpaid = money.total(years.map(year => year.paid)) - money.total(years.map(year => year.due))
   balance = overpaid.checked_add(records.earlier_credit) else fail money.TooLarge {}
@@ -208,7 +215,7 @@ spec fn cents_in(sales: [Sale]) -> Int {
 }
 
 // These read a line's fields, so that a slip in one of its methods can't change the claims too.
-pub spec fn billed_in(year: Int, lines: [Line]) -> Int {
+pub spec fn billed_in_year(year: Int, lines: [Line]) -> Int {
   lines.sum(line => if line.sale.sold_on.year == year {
     (line.sale.billed else line.before.charge.royalty).units
   } else {
@@ -216,7 +223,7 @@ pub spec fn billed_in(year: Int, lines: [Line]) -> Int {
   })
 }
 
-pub spec fn earned_in(year: Int, lines: [Line]) -> Int {
+pub spec fn earned_in_year(year: Int, lines: [Line]) -> Int {
   lines.sum(line => if line.sale.sold_on.year == year {
     line.after.charge.royalty.units
   } else {
@@ -224,10 +231,10 @@ pub spec fn earned_in(year: Int, lines: [Line]) -> Int {
   })
 }
 
-spec fn is_right(year: PaidYear, lines: [Line], license: License) -> Bool {
+spec fn is_total_of_its_year(year: PaidYear, lines: [Line], license: License) -> Bool {
   year.minimum == license.minimum_in(year.year)
-    and year.billed.units == billed_in(year.year, lines)
-    and year.earned.units == earned_in(year.year, lines)
+    and year.billed.units == billed_in_year(year.year, lines)
+    and year.earned.units == earned_in_year(year.year, lines)
     and year.paid == max(year.billed, year.minimum)
     and year.due == max(year.earned, year.minimum)
 }
@@ -238,8 +245,8 @@ fn totals_by_year(lines: [Line]) -> Map<Year, Totals> {
   claim if fails { are_too_large(lines) }
   claim if succeeds {
     every year: Year {
-      (result.get(year) else Totals {}).billed.units == billed_in(year, lines)
-        and (result.get(year) else Totals {}).earned.units == earned_in(year, lines)
+      (result.get(year) else Totals {}).billed.units == billed_in_year(year, lines)
+        and (result.get(year) else Totals {}).earned.units == earned_in_year(year, lines)
     }
   }
 
@@ -255,8 +262,8 @@ fn totals_by_year(lines: [Line]) -> Map<Year, Totals> {
 
   var totals = Map<Year, Totals>()
   for at, line in lines {
-    prove billed_in(line.year(), lines[..at + 1]) <= billed_in(line.year(), lines)
-    prove earned_in(line.year(), lines[..at + 1]) <= earned_in(line.year(), lines)
+    prove billed_in_year(line.year(), lines[..at + 1]) <= billed_in_year(line.year(), lines)
+    prove earned_in_year(line.year(), lines[..at + 1]) <= earned_in_year(line.year(), lines)
     proof a_year_is_part_of_the_total(line.year(), lines)
     edit sums = totals.get_or_insert(line.year(), Totals {})
     sums.billed = money.add(sums.billed, line.billed())
@@ -290,8 +297,8 @@ fn paid_years(totals: Map<Year, Totals>, license: License, last: Int) -> List<Pa
 // What follows is only for the proof that ordinary amounts always fit.
 
 proof fn a_year_is_part_of_the_total(year: Int, lines: [Line]) {
-  claim billed_in(year, lines) <= lines.sum(line => line.billed().units)
-  claim earned_in(year, lines) <= lines.sum(line => line.earned().units)
+  claim billed_in_year(year, lines) <= lines.sum(line => line.billed().units)
+  claim earned_in_year(year, lines) <= lines.sum(line => line.earned().units)
 }
 
 proof fn royalties_are_within_sales(sales: [Sale], lines: [Line]) {
@@ -308,7 +315,7 @@ proof fn royalties_are_within_sales(sales: [Sale], lines: [Line]) {
 
 proof fn years_fit(records: Records, lines: [Line], years: [PaidYear]) {
   require years.size <= 10_000
-  require every year in years { is_right(year, lines, records.license) }
+  require every year in years { is_total_of_its_year(year, lines, records.license) }
   require lines.sum(line => line.billed().units) <= cents_in(records.sales)
   require lines.sum(line => line.earned().units) <= cents_in(records.sales)
 
@@ -335,9 +342,9 @@ proof fn years_fit(records: Records, lines: [Line], years: [PaidYear]) {
 }
 
 proof fn excess_fits(records: Records, lines: [Line], part_paid: PartPaidYear?, bills: [Bill]) {
-  require is_right_part(part_paid, records, lines)
+  require is_part_paid_year_of(part_paid, records, lines)
   require billing.are_in_turn(bills, records.license.payments)
-  require bills.size == 0 or is_first(bills[0], records, part_paid)
+  require bills.size == 0 or follows_paid_through(bills[0], records, part_paid)
   require lines.sum(line => line.billed().units) <= cents_in(records.sales)
 
   claim bills.sum(bill => bill.excess().units) <= cents_entered(records)

@@ -1,12 +1,12 @@
 // What settling a statement and making its payments does to the next. This module has only proofs.
-import ./billing { earned_between, is_first, is_next, is_right_bill }
+import ./billing { earned_between, follows_paid_through, follows_bill, bills_its_own_period }
 import ./credit { Payment }
 import ./license { License }
 import ./line { Line, line_for }
 import ./money { Money }
 import ./patent { Patent }
 import ./records { Records }
-import ./royalties { Statement, billed_in, earned_in, recalculate }
+import ./royalties { Statement, billed_in_year, earned_in_year, recalculate }
 import ./sale { Sale }
 
 // `next` is what README.md says to enter, once the statement is settled and its first `made`
@@ -151,7 +151,7 @@ proof fn the_lines_are_settled(
 proof fn settled_lines_are_billed_as_earned(year: Int, lines: [Line], later: [Line]) {
   require are_settled(later, lines)
 
-  claim billed_in(year, later) == earned_in(year, later)
+  claim billed_in_year(year, later) == earned_in_year(year, later)
 }
 
 proof fn settled_lines_earn_the_same(
@@ -169,14 +169,14 @@ proof fn settled_lines_earn_the_same(
 // What `recalculate` claims of its schedule.
 spec fn is_schedule_of(statement: Statement, records: Records) -> Bool {
   payments = statement.schedule.payments
-  billing.is_right_part(statement.part_paid_year, records, statement.lines)
+  billing.is_part_paid_year_of(statement.part_paid_year, records, statement.lines)
     and (every at, payment in payments {
-      is_right_bill(payment.bill, statement.lines, records.license)
+      bills_its_own_period(payment.bill, statement.lines, records.license)
         and if at == 0 {
-          is_first(payment.bill, records, statement.part_paid_year)
+          follows_paid_through(payment.bill, records, statement.part_paid_year)
             and payment.is_met_from(statement.credit)
         } else {
-          is_next(payment.bill, payments[at - 1].bill, records.license.payments)
+          follows_bill(payment.bill, payments[at - 1].bill, records.license.payments)
             and payment.is_met_from(payments[at - 1].credit_left)
         }
     })
@@ -253,8 +253,8 @@ proof fn a_row_stays_the_same(
   settled_lines_earn_the_same(
     bill.year, months_before, bill.last_month, statement.lines, later.lines,
   )
-  prove is_right_bill(bill, statement.lines, records.license)
-    and is_right_bill(again, later.lines, next.license)
+  prove bills_its_own_period(bill, statement.lines, records.license)
+    and bills_its_own_period(again, later.lines, next.license)
   prove again.year == bill.year
     and again.last_month == bill.last_month
     and again.paid_before == bill.paid_before
