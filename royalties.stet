@@ -48,8 +48,6 @@ pub data Statement is Json {
 }
 
 pub fn recalculate(records: Records) -> Statement fails Problem | money.TooLarge {
-  spec open_year = records.paid_through.open_year()
-
   // Records that contradict themselves are refused, and sound ones only if a total is too large.
   claim (fails Problem) == not records.is_sound()
   claim if records.is_sound() { succeeds or fails money.TooLarge }
@@ -63,106 +61,16 @@ pub fn recalculate(records: Records) -> Statement fails Problem | money.TooLarge
     )
   }
 
+  // The rest of the statement follows from those lines, as the spec functions below say.
   claim if succeeds {
     are_markets_of(result.markets, result.lines, records.paid_through.last_day())
   }
 
-  // The difference is what was paid less what's due, over the years that have been paid for in
-  // full.
-  claim if succeeds {
-    result.overpaid.units
-      == result.years.sum(year => year.paid.units) - result.years.sum(year => year.due.units)
-  }
-
-  claim if succeeds {
-    every year in result.years { is_total_of_its_year(year, result.lines, records.license) }
-  }
-
-  // Those years are listed once each, and leave out no sale before the open year.
-  claim if succeeds {
-    (every at, year in result.years { year.year == open_year - result.years.size + at })
-      and every line in result.lines { line.year() >= open_year - result.years.size }
-  }
-
-  // No credit is lost or used twice, and arrears are first met from any earlier credit.
-  claim if succeeds {
-    result.credit.units - result.arrears.units
-        == records.earlier_credit.units + result.overpaid.units
-      and (result.credit == 0 or result.arrears == 0)
-      and result.credit.units + result.schedule.payments.sum(payment => payment.bill.excess().units)
-        == result.schedule.payments.sum(payment => payment.credit_used.units)
-          + result.schedule.unused.units
-  }
-
-  claim if succeeds {
-    is_part_paid_year_of(result.part_paid_year, records, result.lines)
-  }
-
-  // The schedule has each later period in turn, with its own sales and what its year has paid.
-  claim if succeeds {
-    every at, payment in result.schedule.payments {
-      bills_its_own_period(payment.bill, result.lines, records.license)
-        and if at == 0 {
-          follows_paid_through(payment.bill, records, result.part_paid_year)
-        } else {
-          follows_bill(
-            payment.bill,
-            result.schedule.payments[at - 1].bill,
-            records.license.payments,
-          )
-        }
-    }
-  }
-
-  // It runs to the end of the last sale's year and of any part-paid year, so no period that could
-  // use credit is left out.
-  claim if succeeds {
-    if result.schedule.payments.last() is some(last) {
-      last.bill.last_month == 12
-        and every sale in records.sales { sale.sold_on.year <= last.bill.year }
-    } else {
-      result.part_paid_year is none
-        and every sale in records.sales { sale.sold_on.year < open_year }
-    }
-  }
-
-  // It bills no year beyond that, and the paid years begin with the first sale's.
-  claim if succeeds and result.schedule.payments.last() is some(last) {
-    result.part_paid_year?.year == last.bill.year
-      or any sale in records.sales { sale.sold_on.year == last.bill.year }
-  }
-
-  claim if succeeds and result.years.first() is some(first) {
-    any sale in records.sales { sale.sold_on.year == first.year }
-  }
-
-  // Each bill is paid in full, using all of the credit that's left or all that its minimum allows.
-  claim if succeeds {
-    every at, payment in result.schedule.payments {
-      payment.is_met_from(
-        if at == 0 { result.credit } else { result.schedule.payments[at - 1].credit_left }
-      )
-    }
-  }
-
-  claim if succeeds {
-    result.schedule.unused == (result.schedule.payments.last()?.credit_left else result.credit)
-  }
-
-  // While credit goes unused, no cash takes a year's payments above its minimum.
-  claim if succeeds and result.schedule.unused > 0 {
-    every payment in result.schedule.payments {
-      payment.cash == 0
-        or payment.bill.paid_before + payment.cash <= records.license.minimum_in(payment.bill.year)
-    }
-  }
-
-  // The statement repeats these as they were entered.
-  claim if succeeds {
-    result.paid_through == records.paid_through
-      and result.payments == records.license.payments
-      and result.earlier_credit == records.earlier_credit
-  }
+  claim if succeeds { lists_each_paid_year(result, records) }
+  claim if succeeds { nets_the_paid_years(result, records) }
+  claim if succeeds { schedules_the_rest(result, records) }
+  claim if succeeds { wastes_no_credit(result, records.license) }
+  claim if succeeds { repeats_what_was_entered(result, records) }
 
   records.check()
   patents_now = records.patents_now()
@@ -198,45 +106,6 @@ pub fn recalculate(records: Records) -> Statement fails Problem | money.TooLarge
     part_paid_year: part_paid,
     schedule: schedule(credit, bills),
   }
-}
-
-// Nine trillion, in cents. A total can hold that for each of the calendar's 10,000 years.
-const always_fits = 900_000_000_000_000
-
-spec fn cents_entered(records: Records) -> Int {
-  cents_in(records.sales)
-    + records.license.minimums.sum(step => step.amount.units)
-    + records.earlier_credit.units
-    + (records.paid_so_far else 0).units
-}
-
-spec fn cents_in(sales: [Sale]) -> Int {
-  sales.sum(sale => sale.net_sales.units + (sale.billed else 0).units)
-}
-
-// These read a line's fields, so that a slip in one of its methods can't change the claims too.
-pub spec fn billed_in_year(year: Int, lines: [Line]) -> Int {
-  lines.sum(line => if line.sale.sold_on.year == year {
-    (line.sale.billed else line.before.charge.royalty).units
-  } else {
-    0
-  })
-}
-
-pub spec fn earned_in_year(year: Int, lines: [Line]) -> Int {
-  lines.sum(line => if line.sale.sold_on.year == year {
-    line.after.charge.royalty.units
-  } else {
-    0
-  })
-}
-
-spec fn is_total_of_its_year(year: PaidYear, lines: [Line], license: License) -> Bool {
-  year.minimum == license.minimum_in(year.year)
-    and year.billed.units == billed_in_year(year.year, lines)
-    and year.earned.units == earned_in_year(year.year, lines)
-    and year.paid == max(year.billed, year.minimum)
-    and year.due == max(year.earned, year.minimum)
 }
 
 data Totals { billed: Money = 0, earned: Money = 0 }
@@ -292,6 +161,135 @@ fn paid_years(totals: Map<Year, Totals>, license: License, last: Int) -> List<Pa
   }
 
   years
+}
+
+// What follows defines the terms of `recalculate`'s claims.
+
+// The years that have been paid for in full are listed once each, from the first sale's.
+spec fn lists_each_paid_year(statement: Statement, records: Records) -> Bool {
+  years = statement.years
+  first_year = records.paid_through.open_year() - years.size
+  (every year in years { is_total_of_its_year(year, statement.lines, records.license) })
+    and (every at, year in years { year.year == first_year + at })
+    and (every line in statement.lines { line.year() >= first_year })
+    and if years.first() is some(first) {
+      any sale in records.sales { sale.sold_on.year == first.year }
+    }
+}
+
+spec fn is_total_of_its_year(year: PaidYear, lines: [Line], license: License) -> Bool {
+  year.minimum == license.minimum_in(year.year)
+    and year.billed.units == billed_in_year(year.year, lines)
+    and year.earned.units == earned_in_year(year.year, lines)
+    and year.paid == max(year.billed, year.minimum)
+    and year.due == max(year.earned, year.minimum)
+}
+
+// These read a line's fields, so that a slip in one of its methods can't change the claims too.
+pub spec fn billed_in_year(year: Int, lines: [Line]) -> Int {
+  lines.sum(line => if line.sale.sold_on.year == year {
+    (line.sale.billed else line.before.charge.royalty).units
+  } else {
+    0
+  })
+}
+
+pub spec fn earned_in_year(year: Int, lines: [Line]) -> Int {
+  lines.sum(line => if line.sale.sold_on.year == year {
+    line.after.charge.royalty.units
+  } else {
+    0
+  })
+}
+
+// The difference is what those years paid less what's due, and arrears are first met from any
+// earlier credit.
+spec fn nets_the_paid_years(statement: Statement, records: Records) -> Bool {
+  paid = statement.years.sum(year => year.paid.units)
+  due = statement.years.sum(year => year.due.units)
+  statement.overpaid.units == paid - due
+    and statement.credit.units - statement.arrears.units
+      == records.earlier_credit.units + statement.overpaid.units
+    and (statement.credit == 0 or statement.arrears == 0)
+}
+
+// All that comes after those years: any part-paid year, and the payments that are still to be made.
+pub spec fn schedules_the_rest(statement: Statement, records: Records) -> Bool {
+  is_part_paid_year_of(statement.part_paid_year, records, statement.lines)
+    and bills_each_period_in_turn(statement, records)
+    and ends_with_the_last_year(statement, records)
+    and meets_each_bill(statement)
+}
+
+// The schedule has each later period in turn, with its own sales and what its year has paid.
+spec fn bills_each_period_in_turn(statement: Statement, records: Records) -> Bool {
+  payments = statement.schedule.payments
+  every at, payment in payments {
+    bills_its_own_period(payment.bill, statement.lines, records.license)
+      and if at == 0 {
+        follows_paid_through(payment.bill, records, statement.part_paid_year)
+      } else {
+        follows_bill(payment.bill, payments[at - 1].bill, records.license.payments)
+      }
+  }
+}
+
+// It runs to the end of the last sale's year and of any part-paid year, so no period that could use
+// credit is left out. It bills no year beyond that.
+spec fn ends_with_the_last_year(statement: Statement, records: Records) -> Bool {
+  if statement.schedule.payments.last() is some(last) {
+    last.bill.last_month == 12
+      and (every line in statement.lines { line.sale.sold_on.year <= last.bill.year })
+      and (statement.part_paid_year?.year == last.bill.year
+        or any line in statement.lines { line.sale.sold_on.year == last.bill.year })
+  } else {
+    statement.part_paid_year is none and every line in statement.lines {
+      line.sale.sold_on.year < records.paid_through.open_year()
+    }
+  }
+}
+
+// Each bill is paid in full, using all of the credit that's left or all that its minimum allows.
+spec fn meets_each_bill(statement: Statement) -> Bool {
+  payments = statement.schedule.payments
+  (every at, payment in payments {
+    payment.is_met_from(if at == 0 { statement.credit } else { payments[at - 1].credit_left })
+  }) and statement.schedule.unused == (payments.last()?.credit_left else statement.credit)
+}
+
+// No credit is lost or used twice. While any goes unused, no cash takes a year's payments above its
+// minimum.
+spec fn wastes_no_credit(statement: Statement, license: License) -> Bool {
+  payments = statement.schedule.payments
+  excess = payments.sum(payment => payment.bill.excess().units)
+  used = payments.sum(payment => payment.credit_used.units)
+  statement.credit.units + excess == used + statement.schedule.unused.units
+    and if statement.schedule.unused > 0 {
+      every payment in payments {
+        payment.cash == 0
+          or payment.bill.paid_before + payment.cash <= license.minimum_in(payment.bill.year)
+      }
+    }
+}
+
+spec fn repeats_what_was_entered(statement: Statement, records: Records) -> Bool {
+  statement.paid_through == records.paid_through
+    and statement.payments == records.license.payments
+    and statement.earlier_credit == records.earlier_credit
+}
+
+// Nine trillion, in cents. A total can hold that for each of the calendar's 10,000 years.
+const always_fits = 900_000_000_000_000
+
+spec fn cents_entered(records: Records) -> Int {
+  cents_in(records.sales)
+    + records.license.minimums.sum(step => step.amount.units)
+    + records.earlier_credit.units
+    + (records.paid_so_far else 0).units
+}
+
+spec fn cents_in(sales: [Sale]) -> Int {
+  sales.sum(sale => sale.net_sales.units + (sale.billed else 0).units)
 }
 
 // What follows is only for the proof that ordinary amounts always fit.

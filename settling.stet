@@ -6,7 +6,7 @@ import ./line { Line, line_for }
 import ./money { Money }
 import ./patent { Patent }
 import ./records { Records }
-import ./royalties { Statement, billed_in_year, earned_in_year, recalculate }
+import ./royalties { Statement, billed_in_year, earned_in_year, recalculate, schedules_the_rest }
 import ./sale { Sale }
 
 // `next` is what README.md says to enter, once the statement is settled and its first `made`
@@ -63,8 +63,8 @@ pub proof fn the_remaining_payments_stay_the_same(records: Records, next: Record
 
     sum_same(later.years, year => year.paid.units, year => year.due.units)
     prove later.overpaid == 0 and later.credit == next.earlier_credit
-    prove is_schedule_of(statement, records)
-    prove is_schedule_of(later, next)
+    prove schedules_the_rest(statement, records)
+    prove schedules_the_rest(later, next)
     the_schedule_carries_on(records, next, statement, later, made)
   }
 }
@@ -87,7 +87,7 @@ pub proof fn settled_records_are_accepted(records: Records, next: Records, made:
       and is_entered_after(next, records, statement, made) {
     prove every at, line in statement.lines { line.sale == records.sales[at] }
     if made > 0 {
-      prove is_schedule_of(statement, records)
+      prove schedules_the_rest(statement, records)
       payments_come_after_what_was_paid(statement, records, made - 1)
     }
 
@@ -166,35 +166,8 @@ proof fn settled_lines_earn_the_same(
   claim earned_between(year, after, through, later) == earned_between(year, after, through, lines)
 }
 
-// What `recalculate` claims of its schedule.
-spec fn is_schedule_of(statement: Statement, records: Records) -> Bool {
-  payments = statement.schedule.payments
-  billing.is_part_paid_year_of(statement.part_paid_year, records, statement.lines)
-    and (every at, payment in payments {
-      bills_its_own_period(payment.bill, statement.lines, records.license)
-        and if at == 0 {
-          follows_paid_through(payment.bill, records, statement.part_paid_year)
-            and payment.is_met_from(statement.credit)
-        } else {
-          follows_bill(payment.bill, payments[at - 1].bill, records.license.payments)
-            and payment.is_met_from(payments[at - 1].credit_left)
-        }
-    })
-    and statement.schedule.unused == (payments.last()?.credit_left else statement.credit)
-    and if payments.last() is some(last) {
-      last.bill.last_month == 12
-        and (every line in statement.lines { line.sale.sold_on.year <= last.bill.year })
-        and (statement.part_paid_year?.year == last.bill.year
-          or any line in statement.lines { line.sale.sold_on.year == last.bill.year })
-    } else {
-      statement.part_paid_year is none and every line in statement.lines {
-        line.sale.sold_on.year < records.paid_through.open_year()
-      }
-    }
-}
-
 proof fn years_never_go_back(statement: Statement, records: Records, from: Int, to: Int) {
-  require is_schedule_of(statement, records), 0 <= from <= to < statement.schedule.payments.size
+  require schedules_the_rest(statement, records), 0 <= from <= to < statement.schedule.payments.size
 
   claim statement.schedule.payments[from].bill.year <= statement.schedule.payments[to].bill.year
 
@@ -202,7 +175,7 @@ proof fn years_never_go_back(statement: Statement, records: Records, from: Int, 
 }
 
 proof fn payments_come_after_what_was_paid(statement: Statement, records: Records, at: Int) {
-  require is_schedule_of(statement, records), 0 <= at < statement.schedule.payments.size
+  require schedules_the_rest(statement, records), 0 <= at < statement.schedule.payments.size
 
   spec bill = statement.schedule.payments[at].bill
   spec last_paid = records.paid_through.last_day()
@@ -220,8 +193,8 @@ spec fn carries_on(
   later: Statement,
   made: Int,
 ) -> Bool {
-  is_schedule_of(statement, records)
-    and is_schedule_of(later, next)
+  schedules_the_rest(statement, records)
+    and schedules_the_rest(later, next)
     and is_entered_after(next, records, statement, made)
     and are_settled(later.lines, statement.lines)
     and later.credit == next.earlier_credit
