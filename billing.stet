@@ -7,7 +7,7 @@ import ./credit { Bill }
 import ./license { License }
 import ./line { Line, are_too_large }
 import ./money { Amount, Money }
-import ./period { Frequency }
+import ./period { Frequency, owed_through }
 import ./records { Records }
 
 // A year that's been paid for only in part. `billed` and `earned` are the royalties on its paid
@@ -115,9 +115,9 @@ internal fn part_paid_year(records: Records, lines: [Line]) -> PartPaidYear? {
   }
 
   minimum = records.license.minimum_in(year)
-  so_far = Bill { year, earned, minimum, minimum_due: records.license.minimum_due, last_month }
-  paid_so_far = records.paid_so_far else Bill { ..so_far, earned: billed }.owed_so_far()
-  owed_so_far = so_far.owed_so_far()
+  minimum_due = records.license.minimum_due
+  paid_so_far = records.paid_so_far else owed_through(last_month, billed, minimum, minimum_due)
+  owed_so_far = owed_through(last_month, earned, minimum, minimum_due)
   PartPaidYear {
     year,
     billed,

@@ -4,7 +4,7 @@ pub module
 import json { Json }
 import time { Date, Month, Year, month_length }
 import ./money { Money }
-import ./period { MinimumDue, last_day_of }
+import ./period { MinimumDue, last_day_of, owed_through }
 
 // One period of a year. With the defaults, it's the whole year.
 pub data Bill {
@@ -26,7 +26,6 @@ pub fn Bill.ends_on(self) -> Date {
   last_day_of(@year, @last_month)
 }
 
-// Royalties count toward the minimum, and aren't paid on top of it.
 pub fn Bill.owed_so_far(self) -> Money {
   spec royalties = @earned_before + @earned
   claim if @last_month < 12 and @minimum_due is :last_payment {
@@ -35,8 +34,7 @@ pub fn Bill.owed_so_far(self) -> Money {
     result >= royalties and result >= @minimum and (result == royalties or result == @minimum)
   }
 
-  is_minimum_due = @last_month == 12 or @minimum_due is :first_payment
-  max(@earned_before + @earned, if is_minimum_due { @minimum } else { 0 })
+  owed_through(@last_month, @earned_before + @earned, @minimum, @minimum_due)
 }
 
 // The amount of the bill.

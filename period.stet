@@ -3,6 +3,7 @@ pub module
 
 import json { Json }
 import time { Date, Month, Year, days_in_month, month_length }
+import ./money { Money }
 
 // How often royalties are paid, and how many months a period has.
 pub table Frequency | months: Month {
@@ -31,6 +32,13 @@ pub fn Frequency.has_period_ending(self, day: Date) -> Bool {
 
 // Which of a year's payments has to bring it up to its minimum.
 pub type MinimumDue = last_payment | first_payment
+
+// What a year owes on its royalties so far, once the period that ends with `month` is over. They
+// count toward the minimum, and aren't paid on top of it.
+internal fn owed_through(month: Month, royalties: Money, minimum: Money, due: MinimumDue) -> Money {
+  is_minimum_due = month == 12 or due is :first_payment
+  max(royalties, if is_minimum_due { minimum } else { 0 })
+}
 
 pub fn last_day_of(year: Year, month: Month) -> Date {
   claim result.year == year and result.month == month and result.day == month_length(year, month)

@@ -12,7 +12,7 @@ import ./license { License }
 import ./line { Line, are_too_large, line_for }
 import ./market { Market, are_markets_of, markets }
 import ./money { Amount, Money }
-import ./period { Frequency, PaidThrough }
+import ./period { Frequency, PaidThrough, owed_through }
 import ./records { Problem, Records }
 import ./sale { Sale }
 
@@ -155,8 +155,8 @@ fn paid_years(totals: Map<Year, Totals>, license: License, last: Int) -> List<Pa
   for year in first..last + 1 {
     Totals { billed, earned } = (totals.get(year) else Totals {})
     minimum = license.minimum_in(year)
-    paid = Bill { year, earned: billed, minimum }.due()
-    due = Bill { year, earned, minimum }.due()
+    paid = owed_through(12, billed, minimum, license.minimum_due)
+    due = owed_through(12, earned, minimum, license.minimum_due)
     years.push(PaidYear { year, minimum, billed, earned, paid, due })
   }
 
