@@ -15,9 +15,9 @@ pub fn summary(statement: Statement) -> Text {
   }
 
   if statement.payments is not :yearly {
-    sections.push(payments_by_period(statement.schedule))
+    sections += [schedule_by_period(statement.schedule), unused_credit(statement.schedule)]
   } else if statement.credit > 0 {
-    sections.push(credit_schedule(statement.schedule))
+    sections += [schedule_by_year(statement.schedule), unused_credit(statement.schedule)]
   }
 
   sections.join("\n")
@@ -115,7 +115,7 @@ fn part_paid(year: PartPaidYear, last_paid: Date) -> Text {
   ) + "\n{year.year} so far: {gap(year.overpaid, "neither overpaid nor underpaid")}\n"
 }
 
-fn payments_by_period(schedule: Schedule) -> Text {
+fn schedule_by_period(schedule: Schedule) -> Text {
   rows: List<List<Text>> = schedule.payments.map(payment => [
     "{payment.bill.ends_on()}",
     shown(payment.bill.earned),
@@ -131,10 +131,10 @@ fn payments_by_period(schedule: Schedule) -> Text {
     ["Period ends"],
     ["Earned", "Bill", "Credit used", "To pay", "Paid so far", "Excess", "Credit left"],
     rows,
-  ) + "\nUnused credit: {shown(schedule.unused)}\n"
+  )
 }
 
-fn credit_schedule(schedule: Schedule) -> Text {
+fn schedule_by_year(schedule: Schedule) -> Text {
   rows: List<List<Text>> = schedule.payments.map(payment => [
     "{payment.bill.year}",
     shown(payment.bill.earned),
@@ -148,8 +148,10 @@ fn credit_schedule(schedule: Schedule) -> Text {
     ["Year"],
     ["Earned", "Minimum", "Credit used", "To pay", "Credit left"],
     rows,
-  ) + "\nUnused credit: {shown(schedule.unused)}\n"
+  )
 }
+
+fn unused_credit(schedule: Schedule) -> Text { "Unused credit: {shown(schedule.unused)}\n" }
 
 fn shown(amount: Amount) -> Text { amount.text().with_commas() }
 
