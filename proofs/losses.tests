@@ -1,9 +1,9 @@
-import ./money { Amount }
-import ./records { Change }
-import ./samples { change, date }
+import ../money { Amount }
+import ../records { Change }
+import ../samples { change, date }
 
 // The example has a lapse, a narrowing, a revocation and a late grant, with sales among them.
-const example: [u8] = embed "examples/probes.json"
+const example: [u8] = embed "../examples/probes.json"
 
 // How much lower each royalty is when the example has one more loss, for those that differ.
 fn savings_from(loss: Change) -> List<Text> {

@@ -1,9 +1,9 @@
 // What entering a late sale or a restoration does to a statement. This module has only proofs.
 import time { Date, month_length }
-import ./billing { billed_through }
-import ./line { Line }
-import ./records { Records }
-import ./royalties { Statement, billed_in_year, recalculate }
+import ../billing { billed_through }
+import ../line { Line }
+import ../records { Records }
+import ../royalties { Statement, billed_in_year, recalculate }
 
 // `next` is what README.md says to enter. Each late sale is added with nothing billed, and the
 // patents are edited in any way, but only if every paid sale gives what it was billed.

@@ -1,11 +1,11 @@
 // What losses can do to a statement. This module has only proofs.
-import ./charge { a_larger_share_never_costs_more, a_lower_rate_never_costs_more, deductible }
-import ./license { License }
-import ./line { Line, line_for }
-import ./patent { Event, Patent, Terms, is_within_months }
-import ./records { Records }
-import ./royalties { billed_in_year, earned_in_year, recalculate }
-import ./sale { Sale }
+import ../charge { a_larger_share_never_costs_more, a_lower_rate_never_costs_more, deductible }
+import ../license { License }
+import ../line { Line, line_for }
+import ../patent { Event, Patent, Terms, is_within_months }
+import ../records { Records }
+import ../royalties { billed_in_year, earned_in_year, recalculate }
+import ../sale { Sale }
 
 // `more` is `records` with one loss or several entered anywhere among its changes.
 pub spec fn has_more_losses(more: Records, records: Records) -> Bool {

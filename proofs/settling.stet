@@ -1,13 +1,13 @@
 // What settling a statement and making its payments does to the next. This module has only proofs.
-import ./billing { earned_between, follows_paid_through, follows_bill, bills_its_own_period }
-import ./credit { Payment }
-import ./license { License }
-import ./line { Line, line_for }
-import ./money { Money }
-import ./patent { Patent }
-import ./records { Records }
-import ./royalties { Statement, billed_in_year, earned_in_year, recalculate, schedules_the_rest }
-import ./sale { Sale }
+import ../billing { bills_its_own_period, earned_between }
+import ../credit { Payment }
+import ../license { License }
+import ../line { Line, line_for }
+import ../money { Money }
+import ../patent { Patent }
+import ../records { Records }
+import ../royalties { Statement, billed_in_year, earned_in_year, recalculate, schedules_the_rest }
+import ../sale { Sale }
 
 // `next` is what README.md says to enter, once the statement is settled and its first `made`
 // payments have been made.

@@ -1,11 +1,11 @@
 // What a schedule's payments come to in each year. This module has only proofs.
 import time { Year }
-import ./billing { earned_between, follows_bill, bills_its_own_period }
-import ./credit { Payment }
-import ./license { License }
-import ./line { Line }
-import ./records { Records }
-import ./royalties { Statement, earned_in_year, recalculate }
+import ../billing { bills_its_own_period, earned_between, follows_bill }
+import ../credit { Payment }
+import ../license { License }
+import ../line { Line }
+import ../records { Records }
+import ../royalties { Statement, earned_in_year, recalculate }
 
 pub spec fn cash_in(year: Int, payments: [Payment]) -> Int {
   payments.sum(payment => if payment.bill.year == year { payment.cash.units } else { 0 })
