@@ -29,15 +29,20 @@ type FirstMonth = Int where 1 <= it <= 4
 type PaidPeriods = Int where 0 <= it < 4
 
 type LossKind = lapse | revocation | narrowing(Product)
+
+// In each of these, `is_new` means that it's a later change, and not in the patent's history.
+data Grant { after_filing: Gap, is_new: Bool }
+data EarlyNarrowing { product: Product, is_new: Bool }  // Halfway from the filing to the grant.
 data Loss { kind: LossKind, after_grant: Gap, is_new: Bool }
+data DatedLoss { kind: LossKind, day: Int, is_new: Bool }
 
 data PatentSketch {
   place: Place,
   only: Product?,
   filed: Gap,
   years_short: Gap,
-  grant: (Gap, Bool)?,  // How long after the filing, and whether it's a later change.
-  dropped_before_grant: (Product, Bool)?,
+  grant: Grant?,
+  early_narrowing: EarlyNarrowing?,
   losses: [Loss?; 2],
 }
 
@@ -75,48 +80,54 @@ data World {
   sales: [SaleSketch; 8],
 }
 
-// The rate and the floor, in tenths of a percent.
-table usual_rate(product: Product, is_patented: Bool) -> (Int, Int) {
-  :probe  | true  => (55, 31)
-  :probe  | false => (23, 10)
-  :sensor | true  => (40, 15)
-  :sensor | false => (15, 15)
+// In tenths of a percent.
+data RateSketch { rate: Int, floor: Int }
+
+table usual_rate(product: Product, is_patented: Bool) -> RateSketch {
+  :probe  | true  => RateSketch { rate: 55, floor: 31 }
+  :probe  | false => RateSketch { rate: 23, floor: 10 }
+  :sensor | true  => RateSketch { rate: 40, floor: 15 }
+  :sensor | false => RateSketch { rate: 15, floor: 15 }
 }
 
-fn World.rate_of(self, product: Product, is_patented: Bool) -> (Int, Int) {
-  (usual_rate(product, is_patented).0, usual_rate(product, is_patented and not @has_low_floors).1)
+fn World.rate_of(self, product: Product, is_patented: Bool) -> RateSketch {
+  RateSketch {
+    rate: usual_rate(product, is_patented).rate,
+    floor: usual_rate(product, is_patented and not @has_low_floors).floor,
+  }
 }
 
-fn PatentSketch.granted(self) -> Int { @filed + (@grant?.0 else 0) }
+fn PatentSketch.granted(self) -> Int { @filed + (@grant?.after_filing else 0) }
 fn PatentSketch.expires(self) -> Int { 20 - 3 * @years_short }
 fn PatentSketch.claims(self, product: Product) -> Bool { (@only else product) == product }
 
-// Each loss with its day, and whether it's a later change.
-fn PatentSketch.dated_losses(self) -> List<(LossKind, Int, Bool)> {
-  var all = List<(LossKind, Int, Bool)>()
-  if @dropped_before_grant is some((product, is_new)) {
-    all.push((:narrowing(product), @filed + (@granted() - @filed) / 2, is_new))
+fn PatentSketch.dated_losses(self) -> List<DatedLoss> {
+  var all = List<DatedLoss>()
+  if @early_narrowing is some(early) {
+    day = @filed + (@granted() - @filed) / 2
+    all.push(DatedLoss { kind: :narrowing(early.product), day, is_new: early.is_new })
   }
 
   for slot in @losses {
     if slot is some(loss) {
-      all.push((loss.kind, @granted() + loss.after_grant, loss.is_new))
+      day = @granted() + loss.after_grant
+      all.push(DatedLoss { kind: loss.kind, day, is_new: loss.is_new })
     }
   }
 
-  all.filter(((kind, _, _)) => if kind is :narrowing(product) { @claims(product) } else { true })
+  all.filter(loss => if loss.kind is :narrowing(product) { @claims(product) } else { true })
 }
 
 // Whether one of its changes is a mistake in the records.
 fn PatentSketch.is_refused(self) -> Bool {
   losses = @dated_losses()
-  for at, (kind, day, is_new) in losses {
-    if not is_new { continue }
-    if losses.has((kind, day, false)) { return true }
-    if kind is not :lapse { continue }
-    if day > @expires() { return true }
-    for i, (other, other_day, _) in losses {
-      if i != at and other is :lapse | :revocation and other_day <= day { return true }
+  for at, loss in losses {
+    if not loss.is_new { continue }
+    if losses.has(DatedLoss { ..loss, is_new: false }) { return true }
+    if loss.kind is not :lapse { continue }
+    if loss.day > @expires() { return true }
+    for i, other in losses {
+      if i != at and other.kind is :lapse | :revocation and other.day <= loss.day { return true }
     }
   }
 
@@ -128,55 +139,59 @@ fn World.accepted(self) -> World {
   var world = self
   for edit patent in world.patents {
     if not patent.is_refused() { continue }
-    patent.dropped_before_grant =
-      patent.dropped_before_grant.map(((product, _)) => (product, false))
+    if edit patent.early_narrowing is some(early) { early.is_new = false }
     for edit slot in patent.losses { slot = slot.map(loss => Loss { ..loss, is_new: false }) }
   }
 
   world
 }
 
-// The days on which the patent covers the product, from the first to just past the last.
-fn World.span(self, patent: PatentSketch, product: Product, with_changes: Bool) -> (Int, Int) {
-  is_granted = patent.grant is some((_, is_new)) and (with_changes or not is_new)
+// The days from `first` up to `end`, which is just past the last.
+data Span { first: Int, end: Int }
+
+const no_days = Span { first: 0, end: 0 }
+
+// The days on which the patent covers the product.
+fn World.span(self, patent: PatentSketch, product: Product, with_changes: Bool) -> Span {
+  is_granted = patent.grant is some(grant) and (with_changes or not grant.is_new)
   if not patent.claims(product) or (not is_granted and @before_grant != :patent_rate) {
-    return (0, 0)
+    return no_days
   }
 
   var end = patent.expires() + 1
-  for (kind, day, is_new) in patent.dated_losses() {
-    if is_new and not with_changes { continue }
-    back = match kind {
+  for loss in patent.dated_losses() {
+    if loss.is_new and not with_changes { continue }
+    back = match loss.kind {
       :lapse => @lapse
       :revocation => @revocation
       :narrowing(lost) => if lost == product { @narrowing } else { continue }
     }
 
-    is_left_out = kind is :narrowing(_) and day <= patent.granted()
-    if @before_grant != :patent_rate and is_left_out { return (0, 0) }
+    is_left_out = loss.kind is :narrowing(_) and loss.day <= patent.granted()
+    if @before_grant != :patent_rate and is_left_out { return no_days }
     end = min(end, match back {
-      :no => day
-      :days(n) => day - n
+      :no => loss.day
+      :days(n) => loss.day - n
       :all => 0
     })
   }
 
-  (if @before_grant == :know_how_rate { patent.granted() } else { patent.filed }, end)
+  Span { first: if @before_grant == :know_how_rate { patent.granted() } else { patent.filed }, end }
 }
 
 // No patent counts before the day `from`.
 fn World.is_patented(self, sale: SaleSketch, with_changes: Bool, from: Int = 0) -> Bool {
   var is_patented = false
   for patent in @patents {
-    (begun, end) = @span(patent, sale.product, with_changes)
-    first = max(begun, from)
+    span = @span(patent, sale.product, with_changes)
+    first = max(span.first, from)
     if @territory != :sold
         and patent.place == sale.made_in
-        and first <= sale.sold - sale.stored < end {
+        and first <= sale.sold - sale.stored < span.end {
       is_patented = true
     }
 
-    if @territory != :made and patent.place == sale.sold_in and first <= sale.sold < end {
+    if @territory != :made and patent.place == sale.sold_in and first <= sale.sold < span.end {
       is_patented = true
     }
   }
@@ -188,7 +203,7 @@ fn World.is_patented(self, sale: SaleSketch, with_changes: Bool, from: Int = 0) 
 fn World.without_losses(self) -> World {
   var world = self
   for edit patent in world.patents {
-    if @before_grant == :patent_rate { patent.dropped_before_grant = none }
+    if @before_grant == :patent_rate { patent.early_narrowing = none }
     for edit slot in patent.losses {
       is_by_grant = slot is some(loss) and loss.kind is :narrowing(_) and loss.after_grant == 0
       if @before_grant == :patent_rate or not is_by_grant { slot = none }
@@ -211,7 +226,7 @@ fn World.capped_royalty(self, sale: SaleSketch, is_patented: Bool, with_changes:
 }
 
 fn World.royalty_at(self, sale: SaleSketch, is_patented: Bool) -> Int {
-  (rate, floor) = @rate_of(sale.product, is_patented)
+  RateSketch { rate, floor } = @rate_of(sale.product, is_patented)
   var royalty = (sale.net * rate + 500) / 1000
   share = if is_patented { @share } else { @know_how_share else @share }
   for _ in 0..sale.to_others * share / 100 {
@@ -256,10 +271,20 @@ fn World.already_paid(self, year: Int) -> Int {
   @paid_so_far else @owed(year, @paid_months(), false)
 }
 
-// Each row's last day, with its earned, bill, credit used, cash, paid so far, excess and credit
-// left.
-fn World.rows(self, opening_credit: Int) -> List<(Text, [Int; 7])> {
-  var rows = List<(Text, [Int; 7])>(), credit = opening_credit
+// One payment of the schedule.
+data Row {
+  ends_on: Text,
+  earned: Int,
+  due: Int,
+  credit_used: Int,
+  cash: Int,
+  paid_so_far: Int,
+  excess: Int,
+  credit_left: Int,
+}
+
+fn World.rows(self, opening_credit: Int) -> List<Row> {
+  var rows = List<Row>(), credit = opening_credit
   step = months_in(@payments)
   for year in @paid_years..6 {
     is_part_paid = year == @paid_years and @paid_months() > 0
@@ -278,13 +303,16 @@ fn World.rows(self, opening_credit: Int) -> List<(Text, [Int; 7])> {
 
       excess = if is_part_paid and month == 12 { paid - owed } else { 0 }
       credit += excess - used
-      earned = @royalties(year, month, true) - @royalties(year, month - step, true)
-      rows.push(
-        (
-          "{2020 + year}-{month_end(month)}",
-          [earned, cash + used, used, cash, paid, excess, credit],
-        )
-      )
+      rows.push(Row {
+        ends_on: "{2020 + year}-{month_end(month)}",
+        earned: @royalties(year, month, true) - @royalties(year, month - step, true),
+        due: cash + used,
+        credit_used: used,
+        cash,
+        paid_so_far: paid,
+        excess,
+        credit_left: credit,
+      })
     }
   }
 
@@ -313,8 +341,8 @@ fn reach_of(back: Back) -> Reach {
 }
 
 fn World.library_rate(self, product: Product, is_patented: Bool) -> Rate {
-  (percent, floor) = @rate_of(product, is_patented)
-  Rate { percent: FourPlaces.units(percent * 1000), floor: FourPlaces.units(floor * 1000) }
+  RateSketch { rate, floor } = @rate_of(product, is_patented)
+  Rate { percent: FourPlaces.units(rate * 1000), floor: FourPlaces.units(floor * 1000) }
 }
 
 fn World.license(self) -> License {
@@ -348,17 +376,17 @@ fn World.license(self) -> License {
 
 fn PatentSketch.events(self, world: World, are_new: Bool) -> List<Event> {
   var events = List<Event>()
-  for (kind, day, is_new) in @dated_losses() {
-    status: Status = match kind {
+  for loss in @dated_losses() {
+    status: Status = match loss.kind {
       :lapse => :lapsed
       :revocation => :revoked
       :narrowing(product) => :narrowed_to_exclude([product.name])
     }
 
-    if is_new == are_new { events.push(Event { on: world.date_of(day), status }) }
+    if loss.is_new == are_new { events.push(Event { on: world.date_of(loss.day), status }) }
   }
 
-  if @grant is some((_, is_new)) and is_new == are_new {
+  if @grant is some(grant) and grant.is_new == are_new {
     events.push(Event { on: world.date_of(@granted()), status: :granted })
   }
 
@@ -414,20 +442,17 @@ fn World.records(self) -> Records {
   records
 }
 
-fn row_of(payment: Payment) -> (Text, [Int; 7]) {
-  bill = payment.bill
-  (
-    "{bill.ends_on()}",
-    [
-      bill.earned.units,
-      bill.due().units,
-      payment.credit_used.units,
-      payment.cash.units,
-      bill.paid_so_far().units,
-      bill.excess().units,
-      payment.credit_left.units,
-    ],
-  )
+fn row_of(payment: Payment) -> Row {
+  Row {
+    ends_on: "{payment.bill.ends_on()}",
+    earned: payment.bill.earned.units,
+    due: payment.bill.due().units,
+    credit_used: payment.credit_used.units,
+    cash: payment.cash.units,
+    paid_so_far: payment.bill.paid_so_far().units,
+    excess: payment.bill.excess().units,
+    credit_left: payment.credit_left.units,
+  }
 }
 
 test "records are refused just when the model finds a mistake in them" (world: World) {
@@ -453,7 +478,8 @@ test "the statement agrees with the model" (drawn: World) {
 
   expect statement.overpaid.units == overpaid
 
-  (open_year, months) = (world.paid_years, world.paid_months())
+  open_year = world.paid_years
+  months = world.paid_months()
   expect (statement.part_paid_year is none) == (months == 0)
   if statement.part_paid_year is some(part) {
     expect part.year == 2020 + open_year and part.paid_so_far.units == world.already_paid(open_year)
@@ -472,7 +498,7 @@ test "the statement agrees with the model" (drawn: World) {
 
   rows = world.rows(max(balance, 0))
   expect statement.schedule.payments.map(row_of) == rows
-  expect statement.schedule.unused.units == (rows.last()?.1[6] else max(balance, 0))
+  expect statement.schedule.unused.units == (rows.last()?.credit_left else max(balance, 0))
 }
 
 test "a statement that's settled as README.md says gives no difference next time" (world: World) {
@@ -567,13 +593,19 @@ test "sales that are reported late cost what they would have from the start" (
 
 test "a patent that's restored costs what it would have from the start" (
   drawn: World,
-  lapse: (Gap, Bool),
+  lapse_after_grant: Gap,
+  is_lapse_new: Bool,
   gap: Gap,
   wait: Progress,
 ) {
   // The first patent lapses, and is restored `gap` days after the last day that's given for that.
   var world = drawn, unlapsed = drawn, lapsed_on = 0
-  world.patents[0].losses[0] = Loss { kind: :lapse, after_grant: lapse.0, is_new: lapse.1 }
+  world.patents[0].losses[0] = Loss {
+    kind: :lapse,
+    after_grant: lapse_after_grant,
+    is_new: is_lapse_new,
+  }
+
   for at, slot in world.patents[0].losses {
     if slot is some(loss) and loss.kind is :lapse {
       lapsed_on = max(lapsed_on, world.patents[0].granted() + loss.after_grant)
