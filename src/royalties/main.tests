@@ -2,6 +2,7 @@
 import server/scenarios { CommandResult, run_command, start_command }
 
 const example: Str = embed "../../examples/probes.json"
+const quarterly: Str = embed "../../examples/quarterly.json"
 
 fn with_tool(scene: fn()) {
   scenarios.run(main, autostart: false, files: [("probes.json", example)], scene)
@@ -16,28 +17,35 @@ test "the example gives the amounts that were worked out by hand" with scenarios
   })
 }
 
-table Mistake    | right: Str      | wrong: Str                   | message: Str {
-  high_floor     | `"floor": 3`    | `"floor": 6`                 | "the floor is above the rate"
-  high_know_how  | `"percent": 2,` | `"percent": 6,`              | "can't be above the patent's"
-  high_rate      | `"percent": 5`  | `"percent": 101`             | "must be 0 to 100"
-  same_product   | `"sensor": {`   | `"probe": {`                 | "appears twice"
-  same_minimum   | `_year": 2026`  | `_year": 2024`               | "two minimums begin in the same year"
-  misspelled     | "reach_back"    | "reachback"                  | "Did you mean reach_back?"
-  forward_reach  | `"months": 12`  | `"months": -1`               | "must be at least 0"
-  short_term     | "2039-11"       | "2009-11"                    | "expires before it's filed"
-  no_such_day    | "2025-01-15"    | "2025-02-30"                 | "must be a date"
-  small_letters  | "MX"            | "mx"                         | "must be two capital letters"
-  negative_sale  | "800000"        | "-1"                         | "must be at least 0"
-  part_of_a_cent | "800000"        | "1.001"                      | "at most 2 digits after the point"
-  made_later     | "800000"        | `1, "made_on": "2026-01-01"` | "sold before they're made"
-  same_sale      | "24-2"          | "24-1"                       | "sale 24-1 is entered twice"
-  expired        | "2032-03-01"    | "2025-01-14"                 | "patent US-1 lapses on 2025-01-15, after it has expired"
+// Each mistake is made by replacing `right` with `wrong` in one of the examples.
+table Mistake    | records: Str | right: Str               | wrong: Str                         | message: Str {
+  high_floor     | example      | `"floor": 3`             | `"floor": 6`                       | "the floor is above the rate"
+  high_know_how  | example      | `"percent": 2,`          | `"percent": 6,`                    | "can't be above the patent's"
+  high_rate      | example      | `"percent": 5`           | `"percent": 101`                   | "must be 0 to 100"
+  same_product   | example      | `"sensor": {`            | `"probe": {`                       | "appears twice"
+  same_minimum   | example      | `_year": 2026`           | `_year": 2024`                     | "two minimums begin in the same year"
+  misspelled     | example      | "reach_back"             | "reachback"                        | "Did you mean reach_back?"
+  forward_reach  | example      | `"months": 12`           | `"months": -1`                     | "must be at least 0"
+  short_term     | example      | "2039-11"                | "2009-11"                          | "expires before it's filed"
+  no_such_day    | example      | "2025-01-15"             | "2025-02-30"                       | "must be a date"
+  small_letters  | example      | "MX"                     | "mx"                               | "must be two capital letters"
+  negative_sale  | example      | "800000"                 | "-1"                               | "must be at least 0"
+  part_of_a_cent | example      | "800000"                 | "1.001"                            | "at most 2 digits after the point"
+  made_later     | example      | "800000"                 | `1, "made_on": "2026-01-01"`       | "sold before they're made"
+  same_sale      | example      | "24-2"                   | "24-1"                             | "sale 24-1 is entered twice"
+  expired        | example      | "2032-03-01"             | "2025-01-14"                       | "patent US-1 lapses on 2025-01-15, after it has expired"
+  mid_quarter    | quarterly    | `through": "2026-06-30"` | `through": "2026-05-31"`           | "isn't the last day"
+  no_such_end    | quarterly    | `through": "2026-06-30"` | `through": "2026-06-31"`           | "must be a date"
+  yearly         | quarterly    | "quarterly"              | "yearly"                           | "isn't the last day"
+  monthly        | quarterly    | "quarterly"              | "monthly"                          | "half_yearly"
+  whole_year     | quarterly    | `through": "2026-06-30"` | `through": 2026, "paid_so_far": 1` | "no year part-paid"
+  billed_early   | quarterly    | `"2026-09-30"`           | `"2026-07-01", "billed": 1`        | "sale 26-Q3 has a billed royalty"
 }
 
 test "a mistake in the records is named, and nothing is printed" with scenarios {
   mistake = each(Mistake.all)
   with_tool(() => {
-    run = run_command("", input: example.replace(mistake.right, mistake.wrong))
+    run = run_command("", input: mistake.records.replace(mistake.right, mistake.wrong))
     expect run.exit_code == 1 and run.stdout == ""
     expect run.stderr.contains(mistake.message)
   })
@@ -118,8 +126,6 @@ test "a term that's left out of the file doesn't let a loss reach back" with sce
   })
 }
 
-const quarterly: Str = embed "../../examples/quarterly.json"
-
 // The named members of a JSON object, as they were written.
 fn members(object: json.Node, names: Str) -> Text {
   names.words().map(name => object.at(name).json()).join(" ")
@@ -158,24 +164,6 @@ test "a statement from before there were periods is read as a yearly one" {
   bill = statement.schedule.payments[0].bill
   expect statement.payments == :yearly and statement.part_paid_year is none
   expect "{bill.ends_on()}" == "2027-12-31" and bill.due() == 60 and bill.paid_so_far() == 60
-}
-
-table PeriodMistake | right: Str               | wrong: Str                         | message: Str {
-  mid_quarter       | `through": "2026-06-30"` | `through": "2026-05-31"`           | "isn't the last day"
-  no_such_day       | `through": "2026-06-30"` | `through": "2026-06-31"`           | "must be a date"
-  yearly            | "quarterly"              | "yearly"                           | "isn't the last day"
-  monthly           | "quarterly"              | "monthly"                          | "half_yearly"
-  whole_year        | `through": "2026-06-30"` | `through": 2026, "paid_so_far": 1` | "no year part-paid"
-  billed_early      | `"2026-09-30"`           | `"2026-07-01", "billed": 1`        | "sale 26-Q3 has a billed royalty"
-}
-
-test "a mistake about periods is named, and nothing is printed" with scenarios {
-  mistake = each(PeriodMistake.all)
-  with_tool(() => {
-    run = run_command("", input: quarterly.replace(mistake.right, mistake.wrong))
-    expect run.exit_code == 1 and run.stdout == ""
-    expect run.stderr.contains(mistake.message)
-  })
 }
 
 fn with_know_how_share(share: Str) -> Text {
