@@ -1,22 +1,91 @@
 # Royalties After Patents Fall
 
-A Stet library that recalculates a university's license royalties when patents lapse, narrow, are
-revoked or are granted late. It prices each sale without the changes and with them, reapplies
-deductions and annual minimums, and returns the difference and a schedule for using any credit.
-A license may be paid by the year, the half year or the quarter, and recalculated after any payment.
-NOTES.md has the rules for each period's bill.
+This is a Stet library, with a small command, for a university's technology transfer office. It
+works out how much a manufacturer has overpaid or underpaid on a license once the patents behind
+that license have changed.
+
+The manufacturer pays a royalty on each sale. It pays the higher *patent rate* while one of the
+university's patents covers the product where it's made or sold. Otherwise it's using only the
+university's unpatented know-how, and pays the lower *know-how rate*. So when a patent lapses, is
+narrowed or is revoked, sales may have been billed too much, and when one is granted late, they may
+have been billed too little.
+
+The office enters the license, the patents, the sales and those changes. The program prices each
+sale without the changes and with them, allowing for the license's deductions and annual minimums.
+It returns a *statement*, which has the difference and a schedule for using any credit. A license
+may be paid by the year, the half year or the quarter, and recalculated after any payment.
+
+## An example
+
+A license charges 5% on probes under a patent and 2% for know-how, with a minimum of 15,000 a year.
+The manufacturer has paid for 2026 at 5%, and the office then learns that the patent lapsed as that
+year began. These records are in [examples/lapse.json](examples/lapse.json):
+
+```json
+{
+  "license": {
+    "products": {
+      "probe": {"patent": {"percent": 5, "floor": 3}, "know_how": {"percent": 2, "floor": 1}}
+    },
+    "minimums": [{"from_year": 2026, "amount": 15000}]
+  },
+  "patents": [
+    {"id": "US-1", "country": "US", "products": ["probe"],
+     "filed_on": "2015-01-01", "expires_on": "2035-01-01",
+     "history": [{"on": "2018-01-01", "status": "granted"}]}
+  ],
+  "changes": [{"patent": "US-1", "on": "2026-01-01", "status": "lapsed"}],
+  "sales": [
+    {"id": "sold-26", "product": "probe", "made_in": "US", "sold_in": "US",
+     "sold_on": "2026-06-30", "net_sales": 1000000},
+    {"id": "forecast-27", "product": "probe", "made_in": "US", "sold_in": "US",
+     "sold_on": "2027-06-30", "net_sales": 2000000}
+  ],
+  "paid_through": 2026
+}
+```
+
+In this folder, build the command and run it on those records:
+
+    stet build src/royalties/main.stet -o tmp/royalties
+    tmp/royalties examples/lapse.json
+
+It prints this report:
+
+```text
+By product and country, before minimums
+Product  Made in  Sold in     Billed     Earned  Overbilled
+probe    US       US       50,000.00  20,000.00   30,000.00
+
+By year
+Year     Billed     Earned    Minimum       Paid        Due   Overpaid
+2026  50,000.00  20,000.00  15,000.00  50,000.00  20,000.00  30,000.00
+
+Difference: 30,000.00 overpaid
+Credit to the manufacturer: 30,000.00
+
+Using the credit
+Year     Earned    Minimum  Credit used     To pay  Credit left
+2027  40,000.00  15,000.00    25,000.00  15,000.00     5,000.00
+
+Unused credit: 5,000.00
+```
+
+The sale in 2026 was billed 50,000 and now earns 20,000, so the manufacturer has a credit of 30,000.
+It can use only 25,000 of that in 2027, since it still has to pay that year's minimum in cash.
 
 ## The command
 
-    stet build src/royalties/main.stet -o tmp/royalties
-    tmp/royalties examples/probes.json           # the difference and the schedule
+There are two larger examples, and two options:
+
+    tmp/royalties examples/probes.json           # several patents, products and countries
     tmp/royalties examples/probes.json --sales   # each sale too, as in examples/probes.txt
     tmp/royalties examples/probes.json --json    # the whole statement, for another program
     tmp/royalties examples/quarterly.json        # in mid-year, as in examples/quarterly.txt
 
-With no file, it reads standard input. It exits with 1 for a mistake in the records, with 2 for a
-wrong option or a file that can't be read, with 3 if the output couldn't be written, and with 141 if
-its reader closes the pipe.
+With no file, the command reads standard input. It exits with 1 for a mistake in the records, with 2
+for a wrong option or a file that can't be read, with 3 if the output couldn't be written, and with
+141 if its reader closes the pipe.
 
 ## The library
 

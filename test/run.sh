@@ -2,6 +2,7 @@
 # Runs the built program, $PROGRAM, on the examples.
 set -eu
 examples=$PWD/examples
+readme=$PWD/README.md
 scratch=$(mktemp -d)
 trap 'rm -rf "$scratch"' EXIT
 cd "$scratch"
@@ -10,6 +11,12 @@ for example in probes quarterly; do
   "$PROGRAM" --sales "$examples/$example.json" > out
   diff "$examples/$example.txt" out
 done
+
+# README.md shows one example's records and its report.
+readme_block() { sed -n "/^\`\`\`$1\$/,/^\`\`\`\$/p" "$readme" | grep -v '^```'; }
+readme_block json | diff - "$examples/lapse.json"
+"$PROGRAM" "$examples/lapse.json" > out
+readme_block text | diff - out
 
 "$PROGRAM" --json "$examples/probes.json" > out
 grep -qF '"credit": 32000.00' out
