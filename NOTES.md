@@ -6,9 +6,8 @@
    Otherwise it bears the know-how rate.
 3. Deductions never push the rate below the contract's floor.
 4. A patent's loss affects earlier sales only if the license says so.
-5. Losing a patent never raises a royalty. Unless applications bear the patent rate, a product
-   that's narrowed out by the day of the grant has lost none, and bears just what it would if that
-   patent had never listed it.
+5. Losing a patent never raises a royalty, and a product that the grant leaves out bears what it
+   would if it had never been listed. README.md explains both, under "Losses and the know-how share".
 6. Credit never takes a year's cash below its minimum. All of `paid_so_far` counts toward that.
 7. No credit is lost, and none is used twice.
 8. Paying by periods never changes what a year costs. Its cash and credit, with what was already
@@ -26,8 +25,6 @@
 - A sale is "earlier" if it came before the loss, and not before the news of it. A lapse that's
   noticed two years late reprices those two years under any license.
 - A late grant raises the rate on earlier sales only if the license says so.
-- A narrowing by the day of a late grant forfeits back royalties on the products that it excludes,
-  even with no `reach_back` term, since no granted patent ever covered them.
 - A change counts as soon as it's entered. A grant dated 2099 makes back royalties owed now.
 - A lapse in a history reaches back like any other, even if the patent had already ended. So if an
   earlier revocation is learned of later, the lapse's credit stands until the office removes that
@@ -39,15 +36,6 @@
 - A reach in months starts on the same day of the month, or on the last day of a shorter month.
 
 ### Deductions
-- The share follows the rate, whether or not the sale has been paid for. It's `deductible_percent`
-  at the patent rate, and `know_how_deductible_percent` at the know-how rate, which is the same if
-  it's left out.
-- A sale that a patent would cover but for a loss never bears more than it would at the patent rate,
-  however long that loss has been in the history. Take 5% with a floor of 1% under a patent, 2% for
-  know-how, and shares of 50 and 0. A sale of 1,000,000 with 80,000 paid to others bears 10,000
-  under the patent, and still 10,000 after a lapse. It bears 20,000 where it never had a patent, or
-  after the patent's expiry.
-- A grant can lower a royalty, if the patent rate's larger share outweighs the higher rate.
 - A royalty is rounded for each sale, with half a cent going up. A deduction is rounded down, and
   the floor up.
 - What the floor keeps a sale from deducting isn't carried to another sale or year.

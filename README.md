@@ -125,7 +125,7 @@ decimal places. A rate of 2.5 means 2.5%. A country is two capital letters, and 
 |-|-|-|
 | `license.products` | Each product's `patent` and `know_how` rates, each with a `percent` and a `floor` | |
 | `license.deductible_percent` | How much of the royalties paid to others may be deducted | 0 |
-| `license.know_how_deductible_percent` | The same for a sale at the know-how rate, from 0 to 100. It may be below or above `deductible_percent`, and 0 means that nothing is deducted, with the one exception below | `deductible_percent` |
+| `license.know_how_deductible_percent` | The same for a sale at the know-how rate, from 0 to 100. It may be above `deductible_percent`, or [below it](#losses-and-the-know-how-share) | `deductible_percent` |
 | `license.minimums` | Each annual minimum's `amount`, which stands `from_year` until the next | none |
 | `license.patents_count_where` | Where a patent has to be in force: `"made"`, `"sold"` or `"made_or_sold"` | either |
 | `license.patent_terms.before_grant` | An application bears the `"know_how_rate"`, the `"patent_rate"`, or `"back_royalties"` to its filing once it's granted | know-how |
@@ -142,17 +142,27 @@ decimal places. A rate of 2.5 means 2.5%. A country is two capital letters, and 
 Start at any year, but enter all of the sales from then on, since a year's sales count toward its
 minimum together.
 
-A *loss* is a lapse, a narrowing or a revocation, and it never raises a royalty. So a sale that a
-patent would cover but for a loss never bears more than it would at the patent rate. If the know-how
-share would leave it higher, even a share of 0, it deducts just enough more to bear the same.
-NOTES.md has an example. This goes for an old loss in a patent's history too.
+## Losses and the know-how share
 
-But a narrowing by the day of the grant isn't a loss, unless applications bear the patent rate. Its
-products go by the know-how share, as if that patent had never listed them. So where that share is
-the smaller, such a narrowing can raise a royalty.
+A *loss* is a lapse, a narrowing or a revocation. It moves a sale to the know-how rate unless
+another patent covers it, and that rate is never the higher. But each rate has its own *share*,
+which is how much of the royalties paid to others may be deducted, whether or not the sale has been
+paid for. Where the know-how share is the smaller, the smaller deduction could outweigh the lower
+rate.
 
-An expiry isn't a loss. Where the know-how share is the smaller, a sale can bear more once its
-patent has expired, and less once one is granted.
+Take 5% under a patent and 2% for know-how, both with a floor of 1%, and shares of 50 and 0. A sale
+of 1,000,000 with 80,000 paid to others bears 10,000 under a patent, and 20,000 if it never had one.
+
+- **A loss never raises a royalty.** A sale that a patent would cover but for a loss is *capped* at
+  what it would bear at the patent rate, however long that loss has been in the history. It deducts
+  just enough more than its share, even a share of 0, so that sale still bears 10,000 after a lapse.
+- **A product that the grant leaves out had no patent to lose.** It's *left out* if a narrowing
+  excludes it by the day of the grant, and it's priced as if that patent had never listed it. It
+  bears no back royalties, even with no `reach_back` term, and it isn't capped, so such a narrowing
+  raises that sale to 20,000. But if applications bear the patent rate, nothing is left out, and
+  that narrowing is a loss like any other.
+- **An expiry isn't a loss, and a grant can lower a royalty.** That sale bears 20,000 once its
+  patent has expired, and falls from 20,000 to 10,000 when a patent that covers it is granted.
 
 ## After a payment
 
@@ -200,12 +210,23 @@ so editing one would change what the sales seem to have been billed, unless you 
 4. Recalculate, with `paid_so_far` and `earlier_credit` as they were, and settle that statement as
    usual. It takes back any credit that no longer stands.
 
-After a gap, enter later news for both entries, dated in the same way. But a lapse or a grant that
-comes after the restoration goes on the new entry alone. Under back royalties, such a grant also
-reaches the time before the gap. So give the old entry a grant on the day of its lapse, and use that
-day there for any narrowing between the lapse and the real grant.
-
 Take step 1, too, before you correct anything else in a patent that past billing went by.
+
+### News that comes after a gap
+
+After a gap, the patent has two entries. The old one is for the time before the lapse, and the new
+one begins on the day of the restoration. Enter later news in `changes` like this:
+
+| The news | On the old entry | On the new entry |
+|-|-|-|
+| A narrowing, a revocation or a grant from before the restoration | Its real day | The day of the restoration |
+| A narrowing or a revocation since then | Its real day | Its real day |
+| A lapse or a grant since then | Nothing | Its real day |
+
+Under back royalties, a grant since the restoration also reaches the time before the gap, so the old
+entry needs two more steps:
+1. Give it a grant on the day of its lapse.
+2. Date any narrowing that came between the lapse and the real grant on that same day.
 
 ## What's proved
 
@@ -221,24 +242,24 @@ values and end with the statement, so they don't cover reading or printing.
   loss of that product, and nothing else. Each kind of loss reaches back by its own term, to the
   day, and by default not at all.
 - A deduction never takes the rate below that rate's floor, even by a fraction of a cent.
-- A sale deducts the license's share for its rate, in full where the floor allows. The one exception
-  is a sale that a patent would cover but for a loss. If the know-how share would leave it bearing
-  more than at the patent rate, it bears just what it would at the patent rate.
-- Unless applications bear the patent rate, a product that's narrowed out by the day of the grant
-  gets just the price that it would if that patent had never listed it.
+- A sale deducts the license's share for its rate, in full where the floor allows, unless that would
+  put it above [its cap](#losses-and-the-know-how-share). It then bears just its cap.
+- A product that the grant leaves out gets just the price that it would if that patent had never
+  listed it.
 - With no `know_how_deductible_percent`, every sale goes by `deductible_percent`, with no exception.
 
 **Losses.** Take any records, and add one or more lapses, narrowings or revocations to their
 changes. If the records give a statement both before and after:
-- No sale's royalty goes up, with one exception, which takes all three of these: a new narrowing
-  excludes its product by the day of that patent's grant, applications don't bear the patent rate,
-  and the know-how share is the smaller.
+- No sale's royalty goes up, unless those changes leave its product out of a grant and the know-how
+  share is the smaller.
 - Unless some sale meets that exception, no paid year's due goes up, and the difference never moves
   against the manufacturer.
-- A sale's line stays the same unless a new loss is of its product, in a country where it was made
-  or sold, and either came by the day of the sale or reaches back to it under the license. The one
-  exception is under back royalties, which are only for what's granted: a product that a narrowing
-  excludes by the day of the grant bears none. A lapse or a revocation has no exception.
+- A sale's line stays the same unless one of those changes is to its product, in a country where it
+  was made or sold. That change must also come by the day of the sale, reach back to it under the
+  license, or end its back royalties by leaving the product out of a grant.
+
+Where all of the changes are of those kinds, the first and last of these also hold between a line's
+own two prices, without the changes and with them.
 
 **The difference and the credit**
 - The years that are paid in full run from the first sale's. Each adds up its sales, with a sale's
