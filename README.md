@@ -89,8 +89,9 @@ for a wrong option or a file that can't be read, with 3 if the output couldn't b
 
 ## The library
 
-It's the modules in this folder, and it does no input or output. To use it in a Stet project, run
-`stet add DIR office/royalties` there, where DIR is this folder and `office` is any name.
+The library is the modules in this folder, and it does no input or output. To use it in a Stet
+project, run `stet add DIR office/royalties` there, where DIR is this folder and `office` is any
+name.
 
 ```stet
 import io
@@ -117,9 +118,10 @@ payment. In mid-year, `statement.part_paid_year` has that year's `paid_so_far`, 
 
 ## The records
 
-Start from [examples/probes.json](examples/probes.json). Amounts are in one currency, with two
-decimal places. A rate of 2.5 means 2.5%. A country is two capital letters, and a date is
-2026-01-31. A field with a default may be left out.
+[examples/probes.json](examples/probes.json) uses most of these fields. Amounts are in one currency,
+with two decimal places. A rate of 2.5 means 2.5%. A country is two capital letters, and a date is
+2026-01-31. A field with a default may be left out. [NOTES.md](NOTES.md) has the finer rules, such
+as how amounts are rounded and which records are refused.
 
 | Field | Meaning | Default |
 |-|-|-|
@@ -127,7 +129,7 @@ decimal places. A rate of 2.5 means 2.5%. A country is two capital letters, and 
 | `license.deductible_percent` | How much of the royalties paid to others may be deducted | 0 |
 | `license.know_how_deductible_percent` | The same for a sale at the know-how rate, from 0 to 100. It may be above `deductible_percent`, or [below it](#losses-and-the-know-how-share) | `deductible_percent` |
 | `license.minimums` | Each annual minimum's `amount`, which stands `from_year` until the next | none |
-| `license.patents_count_where` | Where a patent has to be in force: `"made"`, `"sold"` or `"made_or_sold"` | either |
+| `license.patents_count_where` | Where a patent has to be in force: `"made"`, `"sold"` or `"made_or_sold"`. Making is judged on `made_on`, so stock that was made before a lapse is still covered | either |
 | `license.patent_terms.before_grant` | An application bears the `"know_how_rate"`, the `"patent_rate"`, or `"back_royalties"` to its filing once it's granted | know-how |
 | `license.patent_terms.reach_back` | For each of `lapse`, `narrowing` and `revocation`, which earlier sales it affects: `"no"`, `{"months": 12}` or `"to_filing"` | no |
 | `license.payments` | `"yearly"`, `"half_yearly"` or `"quarterly"`, by the calendar | yearly |
@@ -135,7 +137,7 @@ decimal places. A rate of 2.5 means 2.5%. A country is two capital letters, and 
 | `patents` | Each has an `id`, a `country`, `products`, `filed_on` and `expires_on`. Its `history` lists the `on` and `status` of what past billing already allowed for, such as its grant | none |
 | `changes` | What past billing didn't allow for, so not what a history already has, nor a lapse of a patent that has ended. Each has a `patent`, `on` and a `status`: `"granted"`, `"lapsed"`, `"revoked"` or `{"narrowed_to_exclude": ["probe"]}` | none |
 | `sales` | Each has an `id`, a `product`, `made_in`, `sold_in`, `sold_on` and `net_sales`. It may have `made_on`, `paid_to_others`, and `billed`, the royalty that was really billed, which is 0 for [a late sale](#a-sale-thats-reported-late) | |
-| `paid_through` | The last year that's been paid for, such as 2026, or the last day of the last such period, such as `"2026-06-30"`. Later sales, real or forecast, make the schedule | |
+| `paid_through` | The last year that's been paid for, such as 2026, or the last day of the last such period, such as `"2026-06-30"`. Any day but December 31 leaves its year *part-paid*. Later sales, real or forecast, make the schedule, at the rates after the changes | |
 | `earlier_credit` | Credit from an earlier statement that's still on hand after paying for `paid_through` | 0 |
 | `paid_so_far` | Only if `paid_through` leaves a year part-paid: the total paid for that year, by cash or credit | what its paid periods were billed, with any minimum that was due |
 
@@ -265,14 +267,17 @@ own two prices, without the changes and with them.
 - The years that are paid in full run from the first sale's. Each adds up its sales, with a sale's
   `billed` amount in place of its old royalty, and applies its minimum. The difference adds up those
   years.
-- A part-paid year is in neither the difference, the credit nor the arrears. What it owes so far is
-  its paid periods' royalties, or its minimum if that's due and is more. What it has paid is
-  `paid_so_far`, or else the same from what those sales were billed.
+- A year owes its royalties so far, or its minimum if that's due by then and is more.
+- A part-paid year is in neither the difference, the credit nor the arrears, since its own remaining
+  payments settle it. What it has paid is `paid_so_far`, or else what it would owe on what its paid
+  sales were billed.
 - The totals by product and country add up the sales through `paid_through`, each once.
 
 **The schedule**
-- It has each later period in turn, to the end of the last sale's year or the part-paid year. A
-  period's bill is what its year owes so far less what's been paid for it, and never below zero.
+- It has each later period in turn, even an empty one, to the end of the last sale's year or the
+  part-paid year, whichever is later.
+- A period's bill is what its year owes so far, less what's been paid for that year by cash or
+  credit, and is never below zero.
 - A bill is met in cash until its year's payments reach the minimum, then from credit while it
   lasts, and then in cash again. No credit is lost or used twice, including any excess.
 - Each year costs its royalties or its minimum, whichever is more. That cost is its cash and credit,
@@ -297,14 +302,17 @@ own two prices, without the changes and with them.
 
 ## What's checked at run time
 
-The proofs rely on these, which are checked as each value is read or built: the ranges of amounts
-and rates, that a floor isn't above its rate, that know-how costs no more than a patent, that goods
-are made before they're sold, that a patent is filed before it expires, the form of a country code,
-that no two minimums begin in the same year, and that a bill's royalties so far fit in an amount.
-A file that breaks one is refused. A program that builds such a value itself panics at that line.
+The proofs rely on these rules, which are checked as each value is read or built. A file that breaks
+one is refused, and a program that builds such a value itself panics at that line.
+- Amounts and rates are in their ranges, and a country code is two capital letters.
+- A floor isn't above its rate, and neither the know-how rate nor its floor is above the patent's.
+- Goods aren't sold before they're made, and a patent doesn't expire before it's filed.
+- No two minimums begin in the same year.
+- A bill's royalties so far fit in an amount.
 
 ## What's only tested
 
+These jobs have tests, but no proof:
 - Reading JSON, including that a term which is left out of the file gets its default.
 - Reading a statement's JSON, including one from before there were periods.
 - The report, the JSON output and the exit codes, and the subtractions in `PaidYear.overpaid` and
