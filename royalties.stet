@@ -4,7 +4,7 @@ pub module
 import json { Json }
 import time { Year }
 import ./billing {
-  PartPaidYear, coming_bills, follows_paid_through, follows_bill, bills_its_own_period,
+  PartPaidYear, bills_its_own_period, coming_bills, follows_bill, follows_paid_through,
   is_part_paid_year_of, part_paid_year,
 }
 import ./credit { Bill, Schedule, schedule }

@@ -56,6 +56,8 @@ pub proof fn periods_never_change_what_a_year_costs(records: Records, year: Year
 
   if recalculate(records) returns statement and statement.schedule.payments.size > 0 {
     spec payments = statement.schedule.payments
+
+    // Only the first year can have paid anything yet, and its first bill starts from that.
     prove already_paid(year, statement)
       == if year == payments[0].bill.year { payments[0].bill.paid_before.units } else { 0 }
     a_year_adds_up(year, payments, statement.lines, records.license)
