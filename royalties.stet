@@ -76,6 +76,9 @@ pub fn recalculate(records: Records) -> Statement fails Problem | money.TooLarge
   patents_now = records.patents_now()
   lines = records.sales.map(sale => line_for(sale, records.license, records.patents, patents_now))
   proof royalties_are_within_sales(records.sales, lines)
+
+  // The claim that ordinary amounts always fit is slow to prove without this step.
+  prove if cents_entered(records) <= always_fits { not are_too_large(lines) }
   totals = totals_by_year(lines)
   years = paid_years(totals, records.license, records.paid_through.open_year() - 1)
   prove every year in years { is_total_of_its_year(year, lines, records.license) }
